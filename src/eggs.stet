@@ -1,0 +1,73 @@
+// The rules of the game: what an egg is, how it may be cracked, and what hatches.
+
+pub type Egg = Int where it >= 2
+
+// An egg with two of its factors. Only this module can make one, so every crack is a legal one.
+pub type Crack { pub readonly egg: Egg, pub readonly small: Int, pub readonly large: Int }
+  claim 2 <= @small <= @large and @small * @large == @egg
+
+// The factors may come in either order.
+pub fn Crack.of(egg: Egg, a: Int, b: Int) -> Crack? {
+  claim (result is not none) == (a > 1 and b > 1 and a * b == egg)
+  claim if result is some(crack) {
+    crack.egg == egg and crack.small == min(a, b) and crack.large == max(a, b)
+  }
+
+  if a < 2 or b < 2 or a.checked_mul(b) != egg { return none }
+  Crack { egg, small: min(a, b), large: max(a, b) }
+}
+
+pub fn Crack.small_chick(self) -> Egg { @small + 1 }
+pub fn Crack.large_chick(self) -> Egg { @large + 1 }
+
+// Lists every way to crack the egg, by rising small factor. A prime has none.
+pub fn cracks_of(egg: Egg) -> List<Crack> {
+  claim every crack in result { crack.egg == egg }
+  claim every crack: Crack {
+    if crack.egg == egg { result.has(crack) }
+  }
+
+  var cracks = List<Crack>()
+  for small in 2..egg.isqrt() + 1 {
+    invariant every crack in cracks { crack.egg == egg }
+    invariant every crack: Crack {
+      if crack.egg == egg and crack.small < small { cracks.has(crack) }
+    }
+
+    if egg % small == 0 { cracks.push(Crack { egg, small, large: egg / small }) }
+  }
+
+  cracks
+}
+
+// Lists every crack that the nest allows. Equal eggs have the same cracks, which are listed once.
+pub fn legal_cracks(nest: [Egg]) -> List<Crack> {
+  claim every crack: Crack { result.has(crack) == nest.has(crack.egg) }
+
+  var cracks = List<Crack>()
+  for at, egg in nest {
+    invariant every crack: Crack { cracks.has(crack) == nest[..at].has(crack.egg) }
+
+    if not nest[..at].has(egg) { cracks.append(cracks_of(egg)) }
+  }
+
+  cracks
+}
+
+// The nest after a crack, as the rules have it.
+pub spec fn hatched(nest: [Egg], crack: Crack) -> [Egg] {
+  at = nest.find(crack.egg) else return nest
+  nest.without(at) + [crack.small + 1, crack.large + 1]
+}
+
+pub fn hatch(nest: [Egg], crack: Crack) -> List<Egg> {
+  require nest.has(crack.egg)
+  claim result == hatched(nest, crack)
+
+  at = nest.find(crack.egg) else panic("the nest has the egg")
+  var after = copy nest
+  _ = after.remove(at)
+  after.push(crack.small_chick())
+  after.push(crack.large_chick())
+  after
+}
