@@ -71,3 +71,33 @@ pub fn hatch(nest: [Egg], crack: Crack) -> List<Egg> {
   after.push(crack.large_chick())
   after
 }
+
+// An egg of n allows at most n - 3 more cracks, counting those of all that hatches from it.
+pub spec fn most_cracks(egg: Int) -> Int { max(egg - 3, 0) }
+
+pub spec fn most_cracks_in(nest: [Egg]) -> Int {
+  claim result >= 0
+
+  nest.sum(egg => most_cracks(egg))
+}
+
+pub proof fn chicks_are_smaller(crack: Crack) {
+  claim most_cracks(crack.small + 1) + most_cracks(crack.large + 1) < most_cracks(crack.egg)
+  claim crack.small + 1 <= crack.large + 1 < crack.egg
+}
+
+// Although the factors grow, each crack lowers a count that can't go below zero.
+pub proof fn every_game_ends(nest: [Egg], crack: Crack) {
+  require nest.has(crack.egg)
+  claim most_cracks_in(hatched(nest, crack)) < most_cracks_in(nest)
+
+  chicks_are_smaller(crack)
+}
+
+// Whether the player to move can force a win: some crack leaves the other player unable to. With
+// nothing to crack, the other player cracked last and has won. This knows nothing of worths.
+pub spec fn can_win(nest: [Egg]) -> Bool {
+  decreases most_cracks_in(nest)
+
+  any crack: Crack { nest.has(crack.egg) and not can_win(hatched(nest, crack)) }
+}

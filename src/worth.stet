@@ -1,0 +1,87 @@
+// Sprague-Grundy values, which the game calls worths.
+import ./eggs { Crack, Egg }
+
+part proofs/worth
+
+pub type Worth = u64
+
+// An egg's worth is the smallest number that none of its cracks leaves.
+pub spec fn worth(egg: Egg) -> Worth {
+  decreases (egg, 2, 0)
+
+  first_not_left(egg, 0)
+}
+
+// The search stops at `egg` only so that it plainly ends. `worth_is_first_gap` shows that it never
+// gets that far.
+spec fn first_not_left(egg: Egg, from: Worth) -> Worth {
+  decreases (egg, 1, max(egg - from, 0))
+
+  if from < egg and can_leave(egg, from) { first_not_left(egg, from + 1) } else { from }
+}
+
+pub spec fn can_leave(egg: Egg, left: Worth) -> Bool {
+  decreases (egg, 0, 0)
+
+  any crack: Crack {
+    crack.egg == egg and (worth(crack.small + 1) ^ worth(crack.large + 1)) == left
+  }
+}
+
+// What a crack leaves is the worth of its two chicks together.
+pub spec fn left_by(crack: Crack) -> Worth { worth(crack.small + 1) ^ worth(crack.large + 1) }
+
+pub spec fn nest_worth(nest: [Egg]) -> Worth {
+  last = nest.last() else return 0
+  nest_worth(nest[..nest.size - 1]) ^ worth(last)
+}
+
+// Works out worths as they're asked for, and remembers them.
+pub type Worths { known: Map<Egg, Worth> }
+  claim every egg, value in @known { value == worth(egg) }
+
+pub fn Worths.new() -> Worths { Worths { known: Map() } }
+
+pub fn Worths.of_egg(edit self, egg: Egg) -> Worth {
+  claim result == worth(egg)
+
+  if @known.get(egg) is some(value) { return value }
+  cracks = eggs.cracks_of(egg)
+  var left = List<Worth>()
+  for at, crack in cracks {
+    invariant left == cracks[..at].map(done => left_by(done))
+
+    left.push(@left_by(crack))
+  }
+
+  prove every value: Worth { left.has(value) == can_leave(egg, value) }
+  proof worth_is_first_gap(egg)
+  var gap: Worth = 0
+  while left.has(gap) {
+    invariant gap <= worth(egg)
+
+    gap += 1
+  }
+
+  @known[egg] = gap
+  gap
+}
+
+pub fn Worths.left_by(edit self, crack: Crack) -> Worth {
+  claim result == left_by(crack)
+
+  @of_egg(crack.small_chick()) ^ @of_egg(crack.large_chick())
+}
+
+pub fn Worths.of_nest(edit self, nest: [Egg]) -> Worth {
+  claim result == nest_worth(nest)
+
+  var total: Worth = 0
+  for at, egg in nest {
+    invariant total == nest_worth(nest[..at])
+
+    total ^= @of_egg(egg)
+  }
+
+  total
+}
