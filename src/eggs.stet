@@ -101,3 +101,7 @@ pub spec fn can_win(nest: [Egg]) -> Bool {
 
   any crack: Crack { nest.has(crack.egg) and not can_win(hatched(nest, crack)) }
 }
+
+pub spec fn is_winning(nest: [Egg], crack: Crack) -> Bool {
+  nest.has(crack.egg) and not can_win(hatched(nest, crack))
+}

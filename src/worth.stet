@@ -85,3 +85,28 @@ pub fn Worths.of_nest(edit self, nest: [Egg]) -> Worth {
 
   total
 }
+
+pub fn Worths.can_win(edit self, nest: [Egg]) -> Bool {
+  claim result == eggs.can_win(nest)
+
+  proof worth_tells_who_wins(nest)
+  @of_nest(nest) != 0
+}
+
+// Lists the cracks after which the other player can't force a win.
+pub fn Worths.winning_cracks(edit self, nest: [Egg]) -> List<Crack> {
+  claim every crack: Crack { result.has(crack) == eggs.is_winning(nest, crack) }
+  claim result.is_empty() == not eggs.can_win(nest)
+
+  legal = eggs.legal_cracks(nest)
+  var winning = List<Crack>()
+  for at, crack in legal {
+    invariant every other: Crack {
+      winning.has(other) == (legal[..at].has(other) and eggs.is_winning(nest, other))
+    }
+
+    if not @can_win(eggs.hatch(nest, crack)) { winning.push(crack) }
+  }
+
+  winning
+}

@@ -42,3 +42,103 @@ proof fn worth_is_first_gap(egg: Egg) {
   search_finds_first_gap(egg, 0)
   worth_is_small(egg)
 }
+
+proof fn worth_after_push(nest: [Egg], egg: Egg) {
+  claim nest_worth(nest + [egg]) == nest_worth(nest) ^ worth(egg)
+}
+
+proof fn worth_without(nest: [Egg], at: Int) {
+  require 0 <= at < nest.size
+  claim nest_worth(nest.without(at)) == nest_worth(nest) ^ worth(nest[at])
+
+  last = nest.size - 1
+  if at < last {
+    worth_without(nest[..last], at)
+    prove nest.without(at) == nest[..last].without(at) + [nest[last]]
+    worth_after_push(nest[..last].without(at), nest[last])
+  }
+}
+
+proof fn worth_after_crack(nest: [Egg], crack: Crack) {
+  require nest.has(crack.egg)
+  claim nest_worth(eggs.hatched(nest, crack))
+    == nest_worth(nest) ^ worth(crack.egg) ^ left_by(crack)
+
+  if nest.find(crack.egg) is some(at) {
+    worth_without(nest, at)
+    worth_after_push(nest.without(at), crack.small + 1)
+    worth_after_push(nest.without(at) + [crack.small + 1], crack.large + 1)
+    prove eggs.hatched(nest, crack) == nest.without(at) + [crack.small + 1] + [crack.large + 1]
+  }
+}
+
+// `w ^ total < w` says that w holds the highest bit of total.
+proof fn one_side_holds_top_bit(a: Worth, b: Worth, total: Worth) {
+  require (a ^ b ^ total) < (a ^ b)
+  claim (a ^ total) < a or (b ^ total) < b by bits
+}
+
+proof fn some_egg_holds_top_bit(nest: [Egg], total: Worth) {
+  require (nest_worth(nest) ^ total) < nest_worth(nest)
+  claim any egg in nest { (worth(egg) ^ total) < worth(egg) }
+
+  if nest.last() is some(last) {
+    rest = nest[..nest.size - 1]
+    one_side_holds_top_bit(nest_worth(rest), worth(last), total)
+    if (nest_worth(rest) ^ total) < nest_worth(rest) { some_egg_holds_top_bit(rest, total) }
+  }
+}
+
+proof fn can_be_balanced(nest: [Egg]) {
+  require nest_worth(nest) != 0
+  claim any crack: Crack {
+    nest.has(crack.egg) and nest_worth(eggs.hatched(nest, crack)) == 0
+  }
+
+  total = nest_worth(nest)
+  some_egg_holds_top_bit(nest, total)
+  if nest.first_where(egg => (worth(egg) ^ total) < worth(egg)) is some(egg) {
+    worth_is_first_gap(egg)
+    prove can_leave(egg, worth(egg) ^ total)
+    prove every crack: Crack {
+      if crack.egg == egg and left_by(crack) == worth(egg) ^ total {
+        nest_worth(eggs.hatched(nest, crack)) == 0
+      }
+    } by {
+      worth_after_crack(nest, crack)
+    }
+  }
+}
+
+proof fn crack_changes_worth(nest: [Egg], crack: Crack) {
+  require nest.has(crack.egg)
+  claim nest_worth(eggs.hatched(nest, crack)) != nest_worth(nest)
+
+  worth_after_crack(nest, crack)
+  worth_is_first_gap(crack.egg)
+  prove left_by(crack) != worth(crack.egg)
+  only_equals_cancel(nest_worth(nest), worth(crack.egg), left_by(crack))
+}
+
+proof fn only_equals_cancel(total: Worth, a: Worth, b: Worth) {
+  claim ((total ^ a ^ b) == total) == (a == b)
+}
+
+proof fn worth_tells_who_wins(nest: [Egg]) {
+  decreases eggs.most_cracks_in(nest)
+  claim eggs.can_win(nest) == (nest_worth(nest) != 0)
+
+  // Every crack changes the nest's worth, and the theorem holds for the nest that it leaves.
+  prove every crack: Crack {
+    if nest.has(crack.egg) {
+      nest_worth(eggs.hatched(nest, crack)) != nest_worth(nest)
+        and eggs.can_win(eggs.hatched(nest, crack)) == (nest_worth(eggs.hatched(nest, crack)) != 0)
+    }
+  } by {
+    eggs.every_game_ends(nest, crack)
+    worth_tells_who_wins(eggs.hatched(nest, crack))
+    crack_changes_worth(nest, crack)
+  }
+
+  if nest_worth(nest) != 0 { can_be_balanced(nest) }
+}
