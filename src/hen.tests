@@ -1,0 +1,42 @@
+import ./model
+
+type SmallEgg = Int where 2 <= it <= 40
+
+// The small factors that the Hen picks, over many seeds.
+fn choices(nest: [Egg], strength: Strength) -> List<Int> {
+  var worths = Worths.new(), picked = Set<Int>()
+  for seed in 0..50 {
+    var rng = random.new(seed)
+    if choose(nest, strength, edit worths, edit rng) is some(crack) { picked.add(crack.small) }
+  }
+
+  picked.keys().sorted()
+}
+
+test "a weaker Hen overlooks wins that a stronger one sees" {
+  expect choices([12, 20, 23], :sleepy) == [2, 3, 4]
+  expect choices([12, 20, 23], :clever) == [3]
+  expect choices([30], :clever) == [2, 3, 5]
+  expect choices([30], :perfect) == [5]
+}
+
+test "the Hen plays on when she's losing, until only primes are left" {
+  strength = each(Strength.all)
+  expect choices([18], strength) == [2, 3]
+  expect choices([5, 7], strength).is_empty()
+}
+
+test "a perfect Hen wins every game that a full search says she can" (
+  first: [SmallEgg; 3],
+  seed: u32,
+) {
+  var worths = Worths.new(), rng = random.new(seed), nest: List<Egg> = first.map(egg => egg)
+  var cracks = 0
+  while choose(nest, if cracks % 2 == 0 { :perfect } else { :sleepy }, edit worths, edit rng)
+      is some(crack) {
+    nest = eggs.hatch(nest, crack)
+    cracks += 1
+  }
+
+  if model.is_win(first.map(egg => egg)) { expect cracks % 2 == 1 }
+}
