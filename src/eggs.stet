@@ -40,6 +40,8 @@ pub fn cracks_of(egg: Egg) -> List<Crack> {
   cracks
 }
 
+pub fn is_prime(egg: Egg) -> Bool { cracks_of(egg).is_empty() }
+
 // Lists every crack that the nest allows. Equal eggs have the same cracks, which are listed once.
 pub fn legal_cracks(nest: [Egg]) -> List<Crack> {
   claim every crack: Crack { result.has(crack) == nest.has(crack.egg) }

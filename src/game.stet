@@ -55,3 +55,32 @@ pub fn Game.winner(self) -> Seat? {
 
   if eggs.legal_cracks(@nest).first() is none { @to_move.other() } else { none }
 }
+
+// What a player asks to crack. They needn't name the egg, since the factors say which it is.
+pub data Attempt { egg: Int?, a: Int, b: Int }
+
+pub type Foul =
+  | too_large
+  | wrong_product(product: Int, egg: Int)
+  | no_such_egg(Int)
+  | prime(Int)
+  | small_factor
+
+pub fn Game.referee(self, attempt: Attempt) -> Crack {
+  spec exact = attempt.a * attempt.b
+  claim succeeds
+    == (attempt.a > 1
+      and attempt.b > 1
+      and (attempt.egg is none or attempt.egg == exact)
+      and any egg in @nest { egg == exact })
+  claim if succeeds {
+    @nest.has(result.egg) and result.egg == exact and result.small == min(attempt.a, attempt.b)
+  }
+
+  product = attempt.a.checked_mul(attempt.b) else fail Foul.too_large
+  if attempt.egg is some(named) and named != product { fail Foul.wrong_product(product, named) }
+  egg = @nest.first_where(egg => egg == product) else fail Foul.no_such_egg(product)
+  Crack.of(egg, attempt.a, attempt.b) else {
+    fail if eggs.is_prime(egg) { Foul.prime(egg) } else { Foul.small_factor }
+  }
+}
