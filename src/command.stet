@@ -1,0 +1,88 @@
+// Reads what the player types.
+import ./deal { Level }
+import ./eggs { Egg }
+import ./game { Attempt }
+import ./hen { Strength }
+
+pub table Opponent | strength: Strength? {
+  sleepy           | :sleepy
+  clever           | :clever
+  perfect          | :perfect
+  friend           | none
+}
+
+pub type Command =
+  | crack(Attempt)
+  | look
+  | new(Level?)
+  | mystery(Level?)
+  | nest(List<Egg>)
+  | again
+  | second
+  | opponent(Opponent)
+  | rules
+  | help
+  | quit
+
+pub table Mistake | advice: Str {
+  unknown         | "I don't know that one. Type a crack, like 3 x 4, or help."
+  crack           | "Write a crack as two whole factors, like 3 x 4 or 12 = 3 x 4."
+  egg             | "An egg is a whole number from 2 up, like 12."
+  too_long        | "That number has more digits than I can hold."
+  level           | "The levels are easy, medium and hard."
+  opponent        | "The opponents are sleepy, clever, perfect and friend."
+}
+
+pub fn parse(line: Str) -> Command {
+  text = line.trim().lower_ascii()
+  if text.get(0) is some('0'..='9' | '-') { return :crack(parse_attempt(text)) }
+
+  words = text.split_in(separators).filter(word => not word.is_empty())
+  match words {
+    [] | ["look"] | ["nest"] => :look
+    ["crack", ..] => :crack(parse_attempt(text.trim_prefix("crack")))
+    ["new", ..] => :new(parse_level(words[1..]))
+    ["mystery", ..] => :mystery(parse_level(words[1..]))
+    ["nest", ..] => :nest(words[1..].map(word => parse_egg(word)))
+    ["again"] => :again
+    ["second"] => :second
+    ["opponent", name] => :opponent(Opponent.from_name(name) else fail Mistake.opponent)
+    ["opponent", ..] => fail Mistake.opponent
+    ["rules"] => :rules
+    ["help" | "?"] => :help
+    ["quit" | "exit" | "q"] => :quit
+    else => fail Mistake.unknown
+  }
+}
+
+const separators = ascii_set(" \t,")
+
+// Reads "3 x 4", "12 = 3 x 4" or "3 x 4 = 12".
+fn parse_attempt(text: Str) -> Attempt {
+  plain = text.replace("×", "x").replace("*", "x")
+  (product, egg): (Str, Int?) = match plain.cut('=') {
+    (left, none) => (left, none)
+    (left, some(right)) if left.has('x') => (left, some(parse_number(right, :crack)))
+    (left, some(right)) => (right, some(parse_number(left, :crack)))
+  }
+
+  (a, some(b)) = product.cut('x') else fail Mistake.crack
+  Attempt { egg, a: parse_number(a, :crack), b: parse_number(b, :crack) }
+}
+
+fn parse_number(text: Str, mistake: Mistake) -> Int {
+  word = text.trim()
+  if word.to_int() is some(number) { return number }
+  is_digits = not word.is_empty() and word.bytes.all(byte => byte.is_digit())
+  fail if is_digits { Mistake.too_long } else { mistake }
+}
+
+fn parse_egg(word: Str) -> Egg { Egg.of(parse_number(word, :egg)) else fail Mistake.egg }
+
+fn parse_level(words: [Str]) -> Level? {
+  match words {
+    [] => none
+    [name] => some(Level.from_name(name) else fail Mistake.level)
+    else => fail Mistake.level
+  }
+}
