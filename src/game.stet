@@ -36,8 +36,6 @@ pub fn Game.first_nest(self) -> List<Egg> {
   if @turns.first() is some(first) { first.nest } else { @nest }
 }
 
-pub fn Game.starter(self) -> Seat { @turns.first()?.seat else @to_move }
-
 pub fn Game.play(edit self, crack: Crack) {
   proved require @nest.has(crack.egg)
   claim @nest == eggs.hatched(old @nest, crack) and @to_move != old @to_move

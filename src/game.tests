@@ -10,7 +10,7 @@ test "the players take turns, and the last to crack wins" {
 
   game.play(crack(2, 2))
   expect game.nest == [7, 5, 3, 3] and game.winner() == starter.other()
-  expect game.first_nest() == [12, 7] and game.starter() == starter
+  expect game.first_nest() == [12, 7]
 }
 
 test "the referee names each foul" {

@@ -1,0 +1,86 @@
+// These tests run the real main on a simulated machine.
+import server/scenarios { becomes_true, run_command, start_command }
+
+fn with_game(scene: fn()) { scenarios.run(main, autostart: false, scene) }
+
+// What the game prints in answer to the last of the lines.
+fn answer(lines: [Str], options: Str = "") -> Text {
+  before = run_command(
+    "--seed 1 {options}",
+    input: lines[..lines.size - 1].map(line => "{line}\n").join(""),
+  )
+  after = run_command("--seed 1 {options}", input: lines.join("\n"))
+  expect after.exit_code == 0 and after.stderr == "" and after.stdout.starts_with(before.stdout)
+  after.stdout[before.stdout.size..].trim_end()
+}
+
+test "the right crack wins" with scenarios {
+  with_game(() => {
+    expect answer(["nest 12", "2 x 6"]) == """
+      You cracked 12 = 2 x 6, and out came 3 and 7.
+        Nest: nothing to crack   primes: 3 7
+      You cracked the last egg and won!
+      Type again or new.
+      """
+    expect answer(["nest 12", "2 x 6", "2 x 6"]) == "This game is over. Type again or new."
+    expect answer(["nest 12", "2 x 6", "again"]) == "  Nest: (12)\nYour turn."
+  })
+}
+
+test "the Hen punishes the wrong crack" with scenarios {
+  with_game(() => {
+    expect answer(["nest 12", "3 x 4"]) == """
+      You cracked 12 = 3 x 4, and out came 4 and 5.
+        Nest: (4)   primes: 5
+      The Hen cracked 4 = 2 x 2, and out came 3 and 3.
+        Nest: nothing to crack   primes: 3 3 5
+      The Hen cracked the last egg and won!
+      Type again or new.
+      """
+  })
+}
+
+test "a foul is explained, and costs no turn" with scenarios {
+  with_game(() => {
+    expect answer(["nest 24 7", "24 = 4 x 7"]) == "4 x 7 is 28, not 24."
+    expect answer(["nest 24 7", "4 x 7"]) == "4 x 7 is 28, and there's no 28 in the nest."
+    expect answer(["nest 24 7", "1 x 7"]) == "7 is prime, so it can't be cracked."
+    expect answer(["nest 24 7", "1 x 24"]) == "Both factors have to be above one."
+    expect answer(["nest 24 7", "1 x 24", "dance", "nest 5 7", "look"])
+      == "  Nest: (24)   primes: 7\nYour turn."
+  })
+}
+
+test "the student may go second, but only at the start" with scenarios {
+  with_game(() => {
+    expect answer(["nest 6", "second"]) == """
+        Nest: (6)
+      The Hen cracked 6 = 2 x 3, and out came 3 and 4.
+        Nest: (4)   primes: 3
+      Your turn.
+      """
+    expect answer(["nest 6", "second", "second"]).starts_with("It's too late")
+    expect answer(["nest 6", "second", "again"]) == "  Nest: (6)\nYour turn."
+  })
+}
+
+test "two friends take turns" with scenarios {
+  with_game(() => {
+    expect answer(["nest 6", "2 x 3"], "--opponent friend").ends_with("Player 2, your turn.")
+    expect answer(["nest 6", "opponent friend", "2 x 3", "2 x 2"])
+      .contains("Player 2 cracked the last egg and won!")
+  })
+}
+
+test "each line is answered as it arrives, until quit" with scenarios {
+  with_game(() => {
+    game = start_command("")
+    expect becomes_true(1s, () => game.stdout().ends_with("Your turn.\n"))
+    game.type_text("quit\nlook\n")
+    expect game.wait_for_exit(1s) == 0 and game.stdout().ends_with("Goodbye!\n")
+  })
+}
+
+test "a wrong option is refused" with scenarios {
+  with_game(() => { expect run_command("--level silly").exit_code == 2 })
+}

@@ -1,0 +1,181 @@
+// A sitting at the game: it carries out each command, and prints what happens.
+import random { Rng }
+import ./command { Command, Opponent }
+import ./deal { Level }
+import ./eggs { Crack, Egg }
+import ./game { Attempt, Foul, Game, Seat }
+import ./hen
+import ./wording
+import ./worth { Worths }
+
+pub const rules = """
+  Take turns to crack an egg into two factors above one. Both factors grow by
+  one as they hatch, so cracking 12 = 3 x 4 puts 4 and 5 in the nest.
+  Primes can't be cracked. The last player to crack an egg wins.
+  """
+
+const help = """
+  Play
+    3 x 4             crack the egg 12 (12 = 3 x 4 works too)
+    second            let the other player make the first crack
+    look              show the nest
+  Start a game
+    new [LEVEL]       a nest that you can win: easy, medium or hard
+    mystery [LEVEL]   a nest where you work out whether to go first or second
+    nest 12 30 ...    a nest of your own
+    again             the same nest again
+    opponent NAME     the Hen when sleepy, clever or perfect, or a friend
+  rules, help, quit
+  """
+
+pub type Session { game: Game, opponent: Opponent, level: Level, worths: Worths, rng: Rng }
+
+// Deals the first nest.
+pub fn Session.start(opponent: Opponent, level: Level, seed: Int) -> Session {
+  var session = Session {
+    game: Game.new([], :one),
+    opponent,
+    level,
+    worths: Worths.new(),
+    rng: random.new(seed),
+  }
+
+  session.introduce_opponent()
+  session.deal_winnable()
+  session
+}
+
+pub fn Session.obey(edit self, command: Command) {
+  match command {
+    :crack(attempt) => @crack(attempt)
+    :look => @show()
+    :new(level) => {
+      @level = level else @level
+      @deal_winnable()
+    }
+    :mystery(level) => {
+      @level = level else @level
+      @deal_mystery()
+    }
+    :nest(nest) => @use_nest(nest)
+    :again => @begin(@game.first_nest(), :one)
+    :second => @go_second()
+    :opponent(opponent) => {
+      @opponent = opponent
+      @introduce_opponent()
+      @begin(@game.first_nest(), :one)
+    }
+    :rules => Console.print(rules)
+    :help => Console.print(help)
+    :quit => Console.print("Goodbye!")
+  }
+}
+
+table introduction(opponent: Opponent) -> Str {
+  :sleepy  => "The Hen is sleepy, and cracks eggs at random."
+  :clever  => "The Hen is clever, but only looks ahead once the eggs are small."
+  :perfect => "The Hen plays perfectly. Give her one chance, and she'll take it."
+  :friend  => "Two players share the keyboard."
+}
+
+fn Session.introduce_opponent(self) { Console.print(introduction(@opponent)) }
+
+fn Session.name(self, seat: Seat) -> Str {
+  match seat {
+    :one => if @opponent is :friend { "Player 1" } else { "You" }
+    :two => if @opponent is :friend { "Player 2" } else { "The Hen" }
+  }
+}
+
+fn Session.deal_winnable(edit self) {
+  nest = deal.winnable(@level, edit @worths, edit @rng)
+  Console.print("A new {@level.name} nest. It's winnable, if you find the right first crack.")
+  @begin(nest, :one)
+}
+
+fn Session.deal_mystery(edit self) {
+  nest = deal.mystery(@level, edit @worths, edit @rng)
+  Console.print("A mystery nest. Crack an egg if you think it pays to go first, or type second.")
+  @begin(nest, :one)
+}
+
+fn Session.use_nest(edit self, nest: [Egg]) {
+  if nest.all(egg => eggs.is_prime(egg)) {
+    return Console.print("Primes can't be cracked, so a nest needs some other egg too.")
+  }
+
+  @begin(nest, :one)
+}
+
+fn Session.go_second(edit self) {
+  if not @game.turns.is_empty() {
+    return Console.print("It's too late for that: an egg has been cracked.")
+  }
+
+  @begin(@game.first_nest(), @game.to_move.other())
+}
+
+fn Session.begin(edit self, nest: [Egg], starter: Seat) {
+  @game = Game.new(nest, starter)
+  @carry_on()
+}
+
+fn Session.crack(edit self, attempt: Attempt) {
+  if @game.winner() is not none {
+    return Console.print("This game is over. Type again or new.")
+  }
+
+  crack = @game.referee(attempt) catch foul { return Console.print(foul_text(foul, attempt)) }
+  @play(crack)
+  @carry_on()
+}
+
+fn foul_text(foul: Foul, attempt: Attempt) -> Text {
+  factors = "{attempt.a} x {attempt.b}"
+  match foul {
+    :too_large => "{factors} is far from any egg in the nest."
+    :wrong_product(product, egg) => "{factors} is {product}, not {egg}."
+    :no_such_egg(product) => "{factors} is {product}, and there's no {product} in the nest."
+    :prime(egg) => "{egg} is prime, so it can't be cracked."
+    :small_factor => "Both factors have to be above one."
+  }
+}
+
+fn Session.play(edit self, crack: Crack) {
+  proved require @game.nest.has(crack.egg)
+
+  Console.print(
+    "{@name(@game.to_move)} cracked {wording.equation(crack)}, and out came {wording.chicks(crack)}."
+  )
+  @game.play(crack)
+}
+
+// Lets the Hen move if it's her turn, and then shows where the game stands.
+fn Session.carry_on(edit self) {
+  claim if @opponent is :perfect and old @game.to_move is :two and eggs.can_win(old @game.nest) {
+    @game.to_move is :one and not eggs.can_win(@game.nest)
+  }
+
+  if @game.to_move is :two and @opponent.strength is some(strength) {
+    if hen.choose(@game.nest, strength, edit @worths, edit @rng) is some(crack) {
+      @show_nest()
+      @play(crack)
+    }
+  }
+
+  @show()
+}
+
+fn Session.show_nest(self) { Console.print("  Nest: {wording.nest(@game.nest)}") }
+
+fn Session.show(self) {
+  @show_nest()
+  if @game.winner() is some(winner) {
+    Console.print("{@name(winner)} cracked the last egg and won!")
+    Console.print("Type again or new.")
+  } else if @opponent is :friend {
+    Console.print("{@name(@game.to_move)}, your turn.")
+  } else {
+    Console.print("Your turn.")
+  }
+}
