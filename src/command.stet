@@ -20,6 +20,8 @@ pub type Command =
   | again
   | second
   | opponent(Opponent)
+  | hint
+  | why
   | rules
   | help
   | quit
@@ -48,6 +50,8 @@ pub fn parse(line: Str) -> Command {
     ["second"] => :second
     ["opponent", name] => :opponent(Opponent.from_name(name) else fail Mistake.opponent)
     ["opponent", ..] => fail Mistake.opponent
+    ["hint"] => :hint
+    ["why"] => :why
     ["rules"] => :rules
     ["help" | "?"] => :help
     ["quit" | "exit" | "q"] => :quit

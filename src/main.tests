@@ -72,6 +72,15 @@ test "two friends take turns" with scenarios {
   })
 }
 
+test "the coach advises while there's a game to play" with scenarios {
+  with_game(() => {
+    expect answer(["nest 4 12", "hint"]).contains("crack 12.")
+    expect answer(["nest 4 12", "why"]).contains("Crack 12 = 3 x 4.")
+    expect answer(["nest 4", "2 x 2", "hint"]).starts_with("This game is over.")
+    expect answer(["nest 4", "2 x 2", "why"]).starts_with("This game is over.")
+  })
+}
+
 test "each line is answered as it arrives, until quit" with scenarios {
   with_game(() => {
     game = start_command("")

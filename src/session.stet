@@ -1,5 +1,6 @@
 // A sitting at the game: it carries out each command, and prints what happens.
 import random { Rng }
+import ./coach
 import ./command { Command, Opponent }
 import ./deal { Level }
 import ./eggs { Crack, Egg }
@@ -25,6 +26,9 @@ const help = """
     nest 12 30 ...    a nest of your own
     again             the same nest again
     opponent NAME     the Hen when sleepy, clever or perfect, or a friend
+  Ask the coach
+    hint              which egg to look at
+    why               the perfect play from here, and why it works
   rules, help, quit
   """
 
@@ -46,6 +50,10 @@ pub fn Session.start(opponent: Opponent, level: Level, seed: Int) -> Session {
 }
 
 pub fn Session.obey(edit self, command: Command) {
+  if command is :crack(_) | :hint | :why and @game.winner() is not none {
+    return Console.print("This game is over. Type again or new.")
+  }
+
   match command {
     :crack(attempt) => @crack(attempt)
     :look => @show()
@@ -65,6 +73,8 @@ pub fn Session.obey(edit self, command: Command) {
       @introduce_opponent()
       @begin(@game.first_nest(), :one)
     }
+    :hint => Console.print(coach.hint(@game.nest, edit @worths))
+    :why => Console.print(coach.explain(@game.nest, edit @worths))
     :rules => Console.print(rules)
     :help => Console.print(help)
     :quit => Console.print("Goodbye!")
@@ -121,10 +131,6 @@ fn Session.begin(edit self, nest: [Egg], starter: Seat) {
 }
 
 fn Session.crack(edit self, attempt: Attempt) {
-  if @game.winner() is not none {
-    return Console.print("This game is over. Type again or new.")
-  }
-
   crack = @game.referee(attempt) catch foul { return Console.print(foul_text(foul, attempt)) }
   @play(crack)
   @carry_on()

@@ -1,0 +1,62 @@
+// Hints, and the reasons behind perfect play.
+import ./eggs { Crack, Egg }
+import ./wording
+import ./worth { Worth, Worths }
+
+// The crack that hints and explanations recommend.
+pub fn advice(nest: [Egg], edit worths: Worths) -> Crack? {
+  claim (result is not none) == eggs.can_win(nest)
+  claim if result is some(crack) { eggs.is_winning(nest, crack) }
+
+  worths.winning_cracks(nest).first()
+}
+
+// Gives away the egg, and leaves the factoring to the student.
+pub fn hint(nest: [Egg], edit worths: Worths) -> Text {
+  crack = advice(nest, edit worths)
+    else return "No crack wins against perfect play. Type why to see the reason."
+  "There's a winning way to crack {crack.egg}. Type why to see it."
+}
+
+// Explains the xor of the worths as tokens that cancel in pairs, which needs no binary.
+pub fn explain(nest: [Egg], edit worths: Worths) -> Text {
+  var lines: List<Text> = [
+    "Each egg has a worth, paid in tokens of 1, 2, 4 and so on. Primes are worth 0.",
+  ]
+
+  for egg in nest.sorted().filter(egg => not eggs.is_prime(egg)) {
+    value = worths.of_egg(egg)
+    lines.push("  ({egg}) is worth {value}: {tokens(value)}")
+  }
+
+  left_over = tokens(worths.of_nest(nest))
+  lines.push("Equal tokens cancel in pairs, which leaves {left_over}.")
+  if advice(nest, edit worths) is some(crack) {
+    small = worths.of_egg(crack.small_chick())
+    large = worths.of_egg(crack.large_chick())
+    lines.push(
+      "Crack {wording.equation(crack)}. Its chicks {wording.chicks(crack)} are worth {small} and {large}."
+    )
+    lines.push(
+      "That swaps {tokens(worths.of_egg(crack.egg))} for {tokens(small ^ large)}, and then nothing is left over."
+    )
+    lines.push("Any reply leaves a token over. Pair them up each turn, and you'll crack last.")
+  } else {
+    lines.push("Whatever you crack will leave a token over, and a perfect player will pair")
+    lines.push("them up again each turn, and so crack last.")
+  }
+
+  lines.join("\n")
+}
+
+// Writes a worth as its powers of two, such as "[2][1]" for 3.
+fn tokens(value: Worth) -> Text {
+  if value == 0 { return "no tokens" }
+  var text = ""
+  for bit in reverse 0..64 {
+    token: Worth = 1 << bit
+    if (value & token) != 0 { text.add("[{token}]") }
+  }
+
+  text
+}

@@ -1,0 +1,35 @@
+test "a worth is paid in powers of two" {
+  expect [0, 1, 3, 6].map(value => tokens(Worth(value))) == ["no tokens", "[1]", "[2][1]", "[4][2]"]
+}
+
+test "a hint names the egg, but not its factors" {
+  var worths = Worths.new()
+  expect hint([4, 12], edit worths) == "There's a winning way to crack 12. Type why to see it."
+  expect hint([4, 9], edit worths).starts_with("No crack wins")
+}
+
+test "a win is explained" {
+  var worths = Worths.new()
+  expect explain([30, 7, 12], edit worths) == """
+    Each egg has a worth, paid in tokens of 1, 2, 4 and so on. Primes are worth 0.
+      (12) is worth 2: [2]
+      (30) is worth 3: [2][1]
+    Equal tokens cancel in pairs, which leaves [1].
+    Crack 30 = 2 x 15. Its chicks 3 and 16 are worth 0 and 2.
+    That swaps [2][1] for [2], and then nothing is left over.
+    Any reply leaves a token over. Pair them up each turn, and you'll crack last.
+    """
+}
+
+test "a loss is explained" {
+  var worths = Worths.new()
+  expect explain([4, 6, 9], edit worths) == """
+    Each egg has a worth, paid in tokens of 1, 2, 4 and so on. Primes are worth 0.
+      (4) is worth 1: [1]
+      (6) is worth 0: no tokens
+      (9) is worth 1: [1]
+    Equal tokens cancel in pairs, which leaves no tokens.
+    Whatever you crack will leave a token over, and a perfect player will pair
+    them up again each turn, and so crack last.
+    """
+}
