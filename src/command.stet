@@ -22,6 +22,8 @@ pub type Command =
   | opponent(Opponent)
   | hint
   | why
+  | review
+  | undo
   | rules
   | help
   | quit
@@ -52,6 +54,8 @@ pub fn parse(line: Str) -> Command {
     ["opponent", ..] => fail Mistake.opponent
     ["hint"] => :hint
     ["why"] => :why
+    ["review"] => :review
+    ["undo"] => :undo
     ["rules"] => :rules
     ["help" | "?"] => :help
     ["quit" | "exit" | "q"] => :quit

@@ -46,6 +46,17 @@ pub fn Game.play(edit self, crack: Crack) {
   @to_move = @to_move.other()
 }
 
+// Takes back the turn at that position, and all those after it.
+pub fn Game.rewind(edit self, at: Int) {
+  require 0 <= at < @turns.size
+  claim @turns == (old @turns)[..at]
+  claim @nest == (old @turns)[at].nest and @to_move == (old @turns)[at].seat
+
+  @nest = @turns[at].nest
+  @to_move = @turns[at].seat
+  @turns.truncate(at)
+}
+
 // Returns none while there's still an egg to crack.
 pub fn Game.winner(self) -> Seat? {
   claim (result is none) == any crack: Crack { @nest.has(crack.egg) }

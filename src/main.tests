@@ -35,6 +35,7 @@ test "the Hen punishes the wrong crack" with scenarios {
       The Hen cracked 4 = 2 x 2, and out came 3 and 3.
         Nest: nothing to crack   primes: 3 3 5
       The Hen cracked the last egg and won!
+      The coach spotted 1 missed win. Type review to see.
       Type again or new.
       """
   })
@@ -78,6 +79,27 @@ test "the coach advises while there's a game to play" with scenarios {
     expect answer(["nest 4 12", "why"]).contains("Crack 12 = 3 x 4.")
     expect answer(["nest 4", "2 x 2", "hint"]).starts_with("This game is over.")
     expect answer(["nest 4", "2 x 2", "why"]).starts_with("This game is over.")
+  })
+}
+
+test "a review shows the win that was missed" with scenarios {
+  with_game(() => {
+    expect answer(["review"]) == "No egg has been cracked yet."
+    expect answer(["nest 12", "3 x 4", "review"]) == """
+      1. (12)
+         You cracked 12 = 3 x 4: missed a win, with 12 = 2 x 6
+      2. (4)   primes: 5
+         The Hen cracked 4 = 2 x 2: a winning crack
+      """
+  })
+}
+
+test "undo goes back to the last human crack" with scenarios {
+  with_game(() => {
+    expect answer(["nest 12", "3 x 4", "undo"]) == "Took back 12 = 3 x 4.\n  Nest: (12)\nYour turn."
+    expect answer(["nest 6", "second", "undo"]) == "There's no crack of yours to take back."
+    expect answer(["nest 12", "3 x 4", "2 x 2", "undo"], "--opponent friend")
+      == "Took back 4 = 2 x 2.\n  Nest: (4)   primes: 5\nPlayer 2, your turn."
   })
 }
 

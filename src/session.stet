@@ -6,6 +6,7 @@ import ./deal { Level }
 import ./eggs { Crack, Egg }
 import ./game { Attempt, Foul, Game, Seat }
 import ./hen
+import ./review
 import ./wording
 import ./worth { Worths }
 
@@ -19,6 +20,7 @@ const help = """
   Play
     3 x 4             crack the egg 12 (12 = 3 x 4 works too)
     second            let the other player make the first crack
+    undo              take back your last crack
     look              show the nest
   Start a game
     new [LEVEL]       a nest that you can win: easy, medium or hard
@@ -29,6 +31,7 @@ const help = """
   Ask the coach
     hint              which egg to look at
     why               the perfect play from here, and why it works
+    review            every crack so far, and the wins that were missed
   rules, help, quit
   """
 
@@ -75,6 +78,8 @@ pub fn Session.obey(edit self, command: Command) {
     }
     :hint => Console.print(coach.hint(@game.nest, edit @worths))
     :why => Console.print(coach.explain(@game.nest, edit @worths))
+    :review => @review()
+    :undo => @undo()
     :rules => Console.print(rules)
     :help => Console.print(help)
     :quit => Console.print("Goodbye!")
@@ -96,6 +101,8 @@ fn Session.name(self, seat: Seat) -> Str {
     :two => if @opponent is :friend { "Player 2" } else { "The Hen" }
   }
 }
+
+fn Session.is_human(self, seat: Seat) -> Bool { seat is :one or @opponent is :friend }
 
 fn Session.deal_winnable(edit self) {
   nest = deal.winnable(@level, edit @worths, edit @rng)
@@ -172,12 +179,44 @@ fn Session.carry_on(edit self) {
   @show()
 }
 
+// Against the Hen, this takes back her reply too.
+fn Session.undo(edit self) {
+  at = @game.turns.find_last_where(turn => @is_human(turn.seat))
+    else return Console.print("There's no crack of yours to take back.")
+  Console.print("Took back {wording.equation(@game.turns[at].crack)}.")
+  @game.rewind(at)
+  @show()
+}
+
+fn Session.review(edit self) {
+  if @game.turns.is_empty() { return Console.print("No egg has been cracked yet.") }
+  for at, turn in @game.turns {
+    verdict = review.judge(turn, edit @worths)
+    Console.print("{at + 1}. {wording.nest(turn.nest)}")
+    Console.print(
+      "   {@name(turn.seat)} cracked {wording.equation(turn.crack)}: {verdict.remark()}"
+    )
+  }
+}
+
+fn Session.mention_missed_wins(edit self) {
+  var missed = 0
+  for turn in @game.turns {
+    if @is_human(turn.seat) and review.judge(turn, edit @worths) is :missed_win(_) { missed += 1 }
+  }
+
+  if missed > 0 {
+    Console.print("The coach spotted {missed.with_noun("missed win")}. Type review to see.")
+  }
+}
+
 fn Session.show_nest(self) { Console.print("  Nest: {wording.nest(@game.nest)}") }
 
-fn Session.show(self) {
+fn Session.show(edit self) {
   @show_nest()
   if @game.winner() is some(winner) {
     Console.print("{@name(winner)} cracked the last egg and won!")
+    @mention_missed_wins()
     Console.print("Type again or new.")
   } else if @opponent is :friend {
     Console.print("{@name(@game.to_move)}, your turn.")

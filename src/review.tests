@@ -1,0 +1,17 @@
+fn turn(nest: [Int], a: Int, b: Int) -> Turn {
+  crack = Crack.of(a * b, a, b) else panic("the factors are above one")
+  Turn { seat: :one, nest: nest.map(egg => eggs.Egg(egg)), crack }
+}
+
+test "each kind of verdict" {
+  var worths = Worths.new()
+  expect judge(turn([12], 2, 6), edit worths) == :kept_win
+  expect judge(turn([12], 3, 4), edit worths) == :missed_win(turn([12], 2, 6).crack)
+  expect judge(turn([6], 2, 3), edit worths) == :no_chance
+}
+
+test "a win that isn't the coach's own choice is still a win" {
+  var worths = Worths.new()
+  expect judge(turn([20], 2, 10), edit worths) == :kept_win
+  expect judge(turn([20], 4, 5), edit worths) == :kept_win
+}
