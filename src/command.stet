@@ -3,6 +3,7 @@ import ./deal { Level }
 import ./eggs { Egg }
 import ./game { Attempt }
 import ./hen { Strength }
+import ./tree { Depth }
 
 pub table Opponent | strength: Strength? {
   sleepy           | :sleepy
@@ -22,6 +23,7 @@ pub type Command =
   | opponent(Opponent)
   | hint
   | why
+  | tree(Egg, Depth)
   | review
   | undo
   | rules
@@ -33,6 +35,7 @@ pub table Mistake | advice: Str {
   crack           | "Write a crack as two whole factors, like 3 x 4 or 12 = 3 x 4."
   egg             | "An egg is a whole number from 2 up, like 12."
   too_long        | "That number has more digits than I can hold."
+  tree            | "Name an egg, like tree 24. To see three generations, type tree 24 3."
   level           | "The levels are easy, medium and hard."
   opponent        | "The opponents are sleepy, clever, perfect and friend."
 }
@@ -54,6 +57,10 @@ pub fn parse(line: Str) -> Command {
     ["opponent", ..] => fail Mistake.opponent
     ["hint"] => :hint
     ["why"] => :why
+    ["tree", egg] => :tree(parse_egg(egg), tree.usual_depth)
+    ["tree", egg, depth] =>
+      :tree(parse_egg(egg), Depth.of(parse_number(depth, :tree)) else fail Mistake.tree)
+    ["tree", ..] => fail Mistake.tree
     ["review"] => :review
     ["undo"] => :undo
     ["rules"] => :rules

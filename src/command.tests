@@ -17,6 +17,8 @@ test "commands and their words" {
   expect parse("mystery") == :mystery(none)
   expect parse("nest 12, 30 7") == :nest([12, 30, 7])
   expect parse("opponent friend") == :opponent(:friend)
+  expect parse("tree 24 3") == :tree(24, 3)
+  expect parse(each("tree", "tree 24 0", "tree 24 3 1")) fails :tree
   expect parse(each("nest 1", "nest -4", "nest twelve")) fails :egg
   expect parse(each("new silly", "new easy hard")) fails :level
   expect parse(each("opponent", "opponent fox")) fails :opponent

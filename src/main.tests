@@ -77,6 +77,7 @@ test "the coach advises while there's a game to play" with scenarios {
   with_game(() => {
     expect answer(["nest 4 12", "hint"]).contains("crack 12.")
     expect answer(["nest 4 12", "why"]).contains("Crack 12 = 3 x 4.")
+    expect answer(["tree 12"]).starts_with("(12) worth 2\n")
     expect answer(["nest 4", "2 x 2", "hint"]).starts_with("This game is over.")
     expect answer(["nest 4", "2 x 2", "why"]).starts_with("This game is over.")
   })

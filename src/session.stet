@@ -7,6 +7,7 @@ import ./eggs { Crack, Egg }
 import ./game { Attempt, Foul, Game, Seat }
 import ./hen
 import ./review
+import ./tree
 import ./wording
 import ./worth { Worths }
 
@@ -31,6 +32,7 @@ const help = """
   Ask the coach
     hint              which egg to look at
     why               the perfect play from here, and why it works
+    tree 24 [DEPTH]   all that can hatch from an egg, and what it's worth
     review            every crack so far, and the wins that were missed
   rules, help, quit
   """
@@ -78,6 +80,7 @@ pub fn Session.obey(edit self, command: Command) {
     }
     :hint => Console.print(coach.hint(@game.nest, edit @worths))
     :why => Console.print(coach.explain(@game.nest, edit @worths))
+    :tree(egg, depth) => Console.print(tree.draw(egg, depth, edit @worths))
     :review => @review()
     :undo => @undo()
     :rules => Console.print(rules)
