@@ -25,6 +25,8 @@ pub type Command =
   | why
   | tree(Egg, Depth)
   | review
+  | list_handicaps
+  | take_handicap(Int)
   | undo
   | rules
   | help
@@ -36,6 +38,7 @@ pub table Mistake | advice: Str {
   egg             | "An egg is a whole number from 2 up, like 12."
   too_long        | "That number has more digits than I can hold."
   tree            | "Name an egg, like tree 24. To see three generations, type tree 24 3."
+  handicap        | "Type handicap to see the choices, and then pick one, like handicap 1."
   level           | "The levels are easy, medium and hard."
   opponent        | "The opponents are sleepy, clever, perfect and friend."
 }
@@ -62,6 +65,8 @@ pub fn parse(line: Str) -> Command {
       :tree(parse_egg(egg), Depth.of(parse_number(depth, :tree)) else fail Mistake.tree)
     ["tree", ..] => fail Mistake.tree
     ["review"] => :review
+    ["handicap"] => :list_handicaps
+    ["handicap", number] => :take_handicap(parse_number(number, :handicap))
     ["undo"] => :undo
     ["rules"] => :rules
     ["help" | "?"] => :help

@@ -104,6 +104,32 @@ test "undo goes back to the last human crack" with scenarios {
   })
 }
 
+test "a handicap starts a game that favors the student" with scenarios {
+  with_game(() => {
+    expect answer(["nest 6", "handicap"]) == """
+      Ways to give you a better chance with (6)
+        1. Put in (4): 2 of 2 first cracks will win.
+        2. Put in (12): 1 of 3 first cracks will win.
+        3. Put in (30): 1 of 4 first cracks will win.
+        4. Go second: every first crack has a winning reply.
+      To start a game with one, type its number after handicap, like handicap 1.
+      """
+    expect answer(["nest 6", "handicap 2"]).ends_with("  Nest: (6) (12)\nYour turn.")
+    expect answer(["nest 6", "handicap 4"]).contains("The Hen cracked 6 = 2 x 3")
+    expect answer(["nest 6", "handicap 0"]).starts_with("Type handicap to see")
+    expect answer(["nest 6", "handicap 5"]).starts_with("Type handicap to see")
+  })
+}
+
+test "after a game, a handicap is for a rematch" with scenarios {
+  with_game(() => {
+    expect answer(["nest 6", "2 x 3", "handicap 1"]).ends_with("  Nest: (4) (6)\nYour turn.")
+    expect answer(["nest 4", "2 x 2", "handicap"]).starts_with("This nest is winnable")
+    expect answer(["nest 4 12", "3 x 4", "2 x 2", "2 x 2", "handicap 1"], "--opponent friend")
+      .ends_with("Player 2, your turn.")
+  })
+}
+
 test "each line is answered as it arrives, until quit" with scenarios {
   with_game(() => {
     game = start_command("")

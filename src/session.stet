@@ -1,10 +1,11 @@
 // A sitting at the game: it carries out each command, and prints what happens.
 import random { Rng }
 import ./coach
-import ./command { Command, Opponent }
+import ./command { Command, Mistake, Opponent }
 import ./deal { Level }
 import ./eggs { Crack, Egg }
 import ./game { Attempt, Foul, Game, Seat }
+import ./handicap
 import ./hen
 import ./review
 import ./tree
@@ -34,6 +35,7 @@ const help = """
     why               the perfect play from here, and why it works
     tree 24 [DEPTH]   all that can hatch from an egg, and what it's worth
     review            every crack so far, and the wins that were missed
+    handicap [N]      list changes to the nest that favor you, or take one
   rules, help, quit
   """
 
@@ -82,6 +84,8 @@ pub fn Session.obey(edit self, command: Command) {
     :why => Console.print(coach.explain(@game.nest, edit @worths))
     :tree(egg, depth) => Console.print(tree.draw(egg, depth, edit @worths))
     :review => @review()
+    :list_handicaps => @list_handicaps()
+    :take_handicap(number) => @take_handicap(number)
     :undo => @undo()
     :rules => Console.print(rules)
     :help => Console.print(help)
@@ -211,6 +215,39 @@ fn Session.mention_missed_wins(edit self) {
   if missed > 0 {
     Console.print("The coach spotted {missed.with_noun("missed win")}. Type review to see.")
   }
+}
+
+// Once the game is over, handicaps are for a rematch.
+fn Session.nest_to_tilt(self) -> List<Egg> {
+  if @game.winner() is none { @game.nest } else { @game.first_nest() }
+}
+
+// Between friends, this is the player to move, who at the end of a game is its loser.
+fn Session.seat_to_help(self) -> Seat {
+  if @opponent is :friend { @game.to_move } else { :one }
+}
+
+fn Session.list_handicaps(edit self) {
+  nest = @nest_to_tilt()
+  offers = handicap.offers(nest, edit @worths)
+  if offers.is_empty() {
+    return Console.print("This nest is winnable, and no handicap here makes it easier.")
+  }
+
+  helped = if @opponent is :friend { @name(@seat_to_help()) } else { "you" }
+  Console.print("Ways to give {helped} a better chance with {wording.nest(nest)}")
+  for at, offer in offers { Console.print("  {at + 1}. {offer.describe()}") }
+  Console.print("To start a game with one, type its number after handicap, like handicap 1.")
+}
+
+fn Session.take_handicap(edit self, number: Int) {
+  offers = handicap.offers(@nest_to_tilt(), edit @worths)
+  if not (1 <= number <= offers.size) { return Console.print(Mistake.handicap.advice) }
+
+  offer = offers[number - 1]
+  helped = @seat_to_help()
+  Console.print(offer.describe())
+  @begin(offer.nest, if offer.change is :go_second { helped.other() } else { helped })
 }
 
 fn Session.show_nest(self) { Console.print("  Nest: {wording.nest(@game.nest)}") }

@@ -1,0 +1,36 @@
+import ./model
+
+type SmallEgg = Int where 2 <= it <= 40
+
+fn described(nest: [Egg]) -> List<Text> {
+  var worths = Worths.new()
+  offers(nest, edit worths).map(offer => offer.describe())
+}
+
+test "a lost nest can be turned in several ways" {
+  expect described([4, 9, 7]) == [
+    "Take out (4): 1 of 1 first crack will win.",
+    "Take out (9): 1 of 1 first crack will win.",
+    "Put in (4): 2 of 2 first cracks will win.",
+    "Put in (12): 1 of 4 first cracks will win.",
+    "Put in (30): 1 of 5 first cracks will win.",
+    "Go second: every first crack has a winning reply.",
+  ]
+}
+
+test "a winnable nest is only offered what makes it easier" {
+  expect described([4, 12]) == [
+    "Take out (4): 1 of 2 first cracks will win.",
+    "Take out (12): 1 of 1 first crack will win.",
+  ]
+  expect described([4]).is_empty()
+}
+
+test "a full search wins every offer, and a lost nest always gets one" (small: [SmallEgg; 2]) {
+  var worths = Worths.new()
+  found = offers(small.map(egg => egg), edit worths)
+  expect model.is_win(small.map(egg => egg)) or not found.is_empty()
+  for offer in found {
+    expect model.is_win(offer.nest.map(egg => egg)) == (offer.change is not :go_second)
+  }
+}
