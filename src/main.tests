@@ -88,7 +88,7 @@ test "a review shows the win that was missed" with scenarios {
     expect answer(["review"]) == "No egg has been cracked yet."
     expect answer(["nest 12", "3 x 4", "review"]) == """
       1. (12)
-         You cracked 12 = 3 x 4: missed a win, with 12 = 2 x 6
+         You cracked 12 = 3 x 4: missed a win, as 12 = 2 x 6 wins
       2. (4)   primes: 5
          The Hen cracked 4 = 2 x 2: a winning crack
       """
@@ -127,6 +127,13 @@ test "after a game, a handicap is for a rematch" with scenarios {
     expect answer(["nest 4", "2 x 2", "handicap"]).starts_with("This nest is winnable")
     expect answer(["nest 4 12", "3 x 4", "2 x 2", "2 x 2", "handicap 1"], "--opponent friend")
       .ends_with("Player 2, your turn.")
+  })
+}
+
+test "a huge egg comes with a warning" with scenarios {
+  with_game(() => {
+    expect answer(["nest 10000000000000"]).starts_with("That's a huge egg")
+    expect answer(["nest 9999999999999"]).starts_with("  Nest:")
   })
 }
 

@@ -20,7 +20,7 @@ pub fn judge(turn: Turn, edit worths: Worths) -> Verdict {
 pub fn Verdict.remark(self) -> Text {
   match self {
     :kept_win => "a winning crack"
-    :missed_win(better) => "missed a win, with {wording.equation(better)}"
+    :missed_win(better) => "missed a win, as {wording.equation(better)} wins"
     :no_chance => "no crack would have won"
   }
 }

@@ -81,6 +81,7 @@ fn moral(egg: Egg, edit worths: Worths) -> Text {
 
   """
     A crack leaves the worth of its two chicks, once equal tokens have cancelled.
-    The cracks of {egg} leave {listed}. Its worth is the first number missing: {worths.of_egg(egg)}.
+    The cracks of {egg} leave {listed}.
+    Counting from 0, the first number missing is {worths.of_egg(egg)}, so that's its worth.
     """
 }

@@ -11,7 +11,8 @@ test "a whole tree, with the reason for its worth" {
        └─ (4) worth 1
           └─ 2 x 2 hatches 3 and 3, leaving 0
     A crack leaves the worth of its two chicks, once equal tokens have cancelled.
-    The cracks of 12 leave 0, 1. Its worth is the first number missing: 2.
+    The cracks of 12 leave 0, 1.
+    Counting from 0, the first number missing is 2, so that's its worth.
     """
 }
 
