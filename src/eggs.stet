@@ -66,6 +66,12 @@ pub fn hatch(nest: [Egg], crack: Crack) -> List<Egg> {
   require nest.has(crack.egg)
   claim result == hatched(nest, crack)
 
+  // No other egg appears or goes missing, even a twin of the cracked one.
+  claim every egg: Egg {
+    (result + [crack.egg]).count_of(egg)
+      == (nest + [crack.small + 1, crack.large + 1]).count_of(egg)
+  }
+
   at = nest.find(crack.egg) else panic("the nest has the egg")
   var after = copy nest
   _ = after.remove(at)

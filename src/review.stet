@@ -8,7 +8,7 @@ import ./worth { Worths }
 pub type Verdict = kept_win | missed_win(Crack) | no_chance
 
 pub fn judge(turn: Turn, edit worths: Worths) -> Verdict {
-  require turn.nest.has(turn.crack.egg)
+  proved require turn.nest.has(turn.crack.egg)
   claim (result is :no_chance) == not eggs.can_win(turn.nest)
   claim (result is :kept_win) == eggs.is_winning(turn.nest, turn.crack)
   claim if result is :missed_win(better) { eggs.is_winning(turn.nest, better) }

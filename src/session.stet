@@ -115,6 +115,8 @@ fn Session.name(self, seat: Seat) -> Str {
 fn Session.is_human(self, seat: Seat) -> Bool { seat is :one or @opponent is :friend }
 
 fn Session.deal_winnable(edit self) {
+  claim @game.to_move is :one and eggs.can_win(@game.nest)
+
   nest = deal.winnable(@level, edit @worths, edit @rng)
   Console.print("A new {@level.name} nest. It's winnable, if you find the right first crack.")
   @begin(nest, :one)
@@ -186,6 +188,7 @@ fn Session.play(edit self, crack: Crack) {
 
 // Lets the Hen move if it's her turn, and then shows where the game stands.
 fn Session.carry_on(edit self) {
+  claim if old @game.to_move is :one { @game == old @game }
   claim if @opponent is :perfect and old @game.to_move is :two and eggs.can_win(old @game.nest) {
     @game.to_move is :one and not eggs.can_win(@game.nest)
   }
