@@ -29,7 +29,6 @@ pub fn cracks_of(egg: Egg) -> List<Crack> {
 
   var cracks = List<Crack>()
   for small in 2..egg.isqrt() + 1 {
-    invariant every crack in cracks { crack.egg == egg }
     invariant every crack: Crack {
       if crack.egg == egg and crack.small < small { cracks.has(crack) }
     }
@@ -48,8 +47,6 @@ pub fn legal_cracks(nest: [Egg]) -> List<Crack> {
 
   var cracks = List<Crack>()
   for at, egg in nest {
-    invariant every crack: Crack { cracks.has(crack) == nest[..at].has(crack.egg) }
-
     if not nest[..at].has(egg) { cracks.append(cracks_of(egg)) }
   }
 
@@ -99,7 +96,7 @@ pub proof fn every_game_ends(nest: [Egg], crack: Crack) {
   require nest.has(crack.egg)
   claim most_cracks_in(hatched(nest, crack)) < most_cracks_in(nest)
 
-  chicks_are_smaller(crack)
+  chicks_are_smaller(crack)  // The other eggs' counts don't change.
 }
 
 // Whether the player to move can force a win: some crack leaves the other player unable to. With

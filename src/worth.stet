@@ -57,11 +57,7 @@ pub fn Worths.of_egg(edit self, egg: Egg) -> Worth {
   prove every value: Worth { left.has(value) == can_leave(egg, value) }
   proof worth_is_first_gap(egg)
   var gap: Worth = 0
-  while left.has(gap) {
-    invariant gap <= worth(egg)
-
-    gap += 1
-  }
+  while left.has(gap) { gap += 1 }
 
   @known[egg] = gap
   gap
@@ -77,11 +73,7 @@ pub fn Worths.of_nest(edit self, nest: [Egg]) -> Worth {
   claim result == nest_worth(nest)
 
   var total: Worth = 0
-  for at, egg in nest {
-    invariant total == nest_worth(nest[..at])
-
-    total ^= @of_egg(egg)
-  }
+  for egg in nest { total ^= @of_egg(egg) }
 
   total
 }

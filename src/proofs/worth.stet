@@ -13,8 +13,6 @@ proof fn search_finds_first_gap(egg: Egg, from: Worth) {
   if from < egg and can_leave(egg, from) { search_finds_first_gap(egg, from + 1) }
 }
 
-proof fn xor_is_at_most_sum(a: Worth, b: Worth) { claim (a ^ b) <= a + b }
-
 proof fn worth_is_small(egg: Egg) {
   decreases egg
   claim worth(egg) <= eggs.most_cracks(egg)
@@ -22,10 +20,8 @@ proof fn worth_is_small(egg: Egg) {
   prove every crack: Crack {
     if crack.egg == egg { left_by(crack) < eggs.most_cracks(egg) }
   } by {
-    eggs.chicks_are_smaller(crack)
     worth_is_small(crack.small + 1)
     worth_is_small(crack.large + 1)
-    xor_is_at_most_sum(worth(crack.small + 1), worth(crack.large + 1))
   }
 
   prove not can_leave(egg, Worth(eggs.most_cracks(egg)))
@@ -72,19 +68,13 @@ proof fn worth_after_crack(nest: [Egg], crack: Crack) {
   }
 }
 
-// `w ^ total < w` says that w holds the highest bit of total.
-proof fn one_side_holds_top_bit(a: Worth, b: Worth, total: Worth) {
-  require (a ^ b ^ total) < (a ^ b)
-  claim (a ^ total) < a or (b ^ total) < b by bits
-}
-
+// `(w ^ total) < w` says that w holds the highest bit of total.
 proof fn some_egg_holds_top_bit(nest: [Egg], total: Worth) {
   require (nest_worth(nest) ^ total) < nest_worth(nest)
   claim any egg in nest { (worth(egg) ^ total) < worth(egg) }
 
   if nest.last() is some(last) {
     rest = nest[..nest.size - 1]
-    one_side_holds_top_bit(nest_worth(rest), worth(last), total)
     if (nest_worth(rest) ^ total) < nest_worth(rest) { some_egg_holds_top_bit(rest, total) }
   }
 }
@@ -117,11 +107,6 @@ proof fn crack_changes_worth(nest: [Egg], crack: Crack) {
   worth_after_crack(nest, crack)
   worth_is_first_gap(crack.egg)
   prove left_by(crack) != worth(crack.egg)
-  only_equals_cancel(nest_worth(nest), worth(crack.egg), left_by(crack))
-}
-
-proof fn only_equals_cancel(total: Worth, a: Worth, b: Worth) {
-  claim ((total ^ a ^ b) == total) == (a == b)
 }
 
 proof fn worth_tells_who_wins(nest: [Egg]) {
@@ -135,7 +120,7 @@ proof fn worth_tells_who_wins(nest: [Egg]) {
         and eggs.can_win(eggs.hatched(nest, crack)) == (nest_worth(eggs.hatched(nest, crack)) != 0)
     }
   } by {
-    eggs.every_game_ends(nest, crack)
+    eggs.every_game_ends(nest, crack)  // This is why the induction is sound.
     worth_tells_who_wins(eggs.hatched(nest, crack))
     crack_changes_worth(nest, crack)
   }
