@@ -18,3 +18,22 @@
 4. At full strength, the computer never lets a winning position slip.
 5. A nest that's advertised as winnable, dealt or as a handicap, has a winning first move.
 6. The coach tells the truth: a hint wins, and a missed win is reported just when one was missed.
+
+## Other rules that a player would notice
+- A dealt nest has different eggs, each a product from the times tables: two eggs from the tables up
+  to 5 when easy, three up to 9 when medium, and four up to 12 when hard. In a winnable one, at most
+  half of the first cracks win. `new` and `mystery` keep the last level.
+- Twin eggs count once when cracks are counted, and so do 3 x 4 and 4 x 3.
+- The sleepy Hen cracks at random. The clever Hen does too, until no egg that can be cracked is
+  above 20, and then plays perfectly. Any Hen who can't win cracks at random.
+- A foul or a mistyped line is explained, and costs no turn.
+- A nest of only primes is refused, since nobody would crack last.
+- `second` works only before the first crack. `again` and `opponent` restart the nest with the
+  student, or Player 1, to move.
+- `undo` takes back the last human crack and any reply by the Hen, even after the game has ended.
+- Handicaps change the nest as it stands, or the starting nest once the game is over. They take out
+  one egg, put in a 4, 12 or 30, or swap who starts, and are listed only if they raise the share of
+  winning first cracks or turn a loss into a win. Taking one starts a new game. Between friends they
+  help the player to move, or the loser.
+- An egg of 14 digits or more brings a warning that the answer may be slow.
+- The end of input quits, as `quit` does, with exit code 0. Nothing is saved.
