@@ -50,7 +50,7 @@ to work out, one of 15 takes seconds, and one of 19 can take far longer than a m
 These hold for every nest. "Can win" means what the rules say, against any replies, and worths are
 proved to tell exactly that.
 - A crack is accepted just when its two factors are above one and their product is an egg in the
-  nest. The Hen's cracks follow the same rule.
+  nest (the one you named, if you named one). The Hen's cracks follow the same rule.
 - A crack replaces that egg with its two factors, each grown by one, and changes no other egg.
 - Players take turns, no game can go on forever, and the winner is the one who cracked last.
 - When the perfect Hen can win, her crack leaves you unable to.
