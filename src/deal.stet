@@ -9,12 +9,34 @@ pub table Level | egg_count: Int | last_table: Int {
   hard          | 4              | 12
 }
 
+// What a level promises. The numbers are written out again, so that a slip in the table is caught.
+pub spec fn suits(level: Level, nest: [Egg]) -> Bool {
+  match level {
+    :easy => nest.size == 2 and is_from_tables(nest, 5)
+    :medium => nest.size == 3 and is_from_tables(nest, 9)
+    :hard => nest.size == 4 and is_from_tables(nest, 12)
+  }
+}
+
+spec fn is_from_tables(nest: [Egg], last_table: Int) -> Bool {
+  every egg in nest {
+    nest.count_of(egg) == 1 and any crack: Crack { crack.egg == egg and crack.large <= last_table }
+  }
+}
+
 // Every egg is a different product from the level's tables, so that a student can crack it, and
 // can't win just by copying the other player on a twin egg.
 fn random_nest(level: Level, edit rng: Rng) -> List<Egg> {
+  claim suits(level, result)
+
   var nest = List<Egg>()
   while nest.size < level.egg_count {
-    nest.push_unique(rng.between(2, level.last_table) * rng.between(2, level.last_table))
+    invariant nest.size <= level.egg_count and is_from_tables(nest, level.last_table)
+
+    a = rng.between(2, level.last_table)
+    b = rng.between(2, level.last_table)
+    prove Crack.of(a * b, a, b) is some(crack) and crack.large <= level.last_table
+    nest.push_unique(a * b)
   }
 
   nest.sorted()
@@ -23,6 +45,7 @@ fn random_nest(level: Level, edit rng: Rng) -> List<Egg> {
 // Deals a nest that the first player can win, though at least half of the first cracks lose.
 pub fn winnable(level: Level, edit worths: Worths, edit rng: Rng) -> List<Egg> {
   claim any crack: Crack { eggs.is_winning(result, crack) }
+  claim suits(level, result)
 
   loop {
     nest = random_nest(level, edit rng)
@@ -33,6 +56,8 @@ pub fn winnable(level: Level, edit worths: Worths, edit rng: Rng) -> List<Egg> {
 
 // Deals a nest that's as likely to favor the second player as the first.
 pub fn mystery(level: Level, edit worths: Worths, edit rng: Rng) -> List<Egg> {
+  claim suits(level, result)
+
   if rng.chance(0.5) { return winnable(level, edit worths, edit rng) }
   loop {
     nest = random_nest(level, edit rng)

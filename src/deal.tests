@@ -30,3 +30,26 @@ test "about half of the mystery nests favor the first player" {
 
   expect 75 <= wins <= 125
 }
+
+test "each level deals its own number of eggs, from all of its tables and no others" {
+  (level, egg_count, last_table) = each((Level.easy, 2, 5), (:medium, 3, 9), (:hard, 4, 12))
+  var products = Set<Int>()
+  for a in 2..=last_table {
+    for b in 2..=last_table { products.add(a * b) }
+  }
+
+  var worths = Worths.new(), rng = random.new(1), dealt = Set<Int>()
+  is_mystery = each(false, true)
+  for _ in 0..300 {
+    nest = if is_mystery {
+      mystery(level, edit worths, edit rng)
+    } else {
+      winnable(level, edit worths, edit rng)
+    }
+
+    expect nest.size == egg_count
+    for egg in nest { dealt.add(egg) }
+  }
+
+  expect dealt.keys().sorted() == products.keys().sorted()
+}
