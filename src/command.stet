@@ -12,6 +12,17 @@ pub table Opponent | strength: Strength? {
   friend           | none
 }
 
+// Each Hen plays at the strength that she's named for, and nobody plays for a friend.
+claim every opponent: Opponent {
+  if opponent.strength is some(strength) {
+    strength.name == opponent.name
+  } else {
+    opponent is :friend
+  }
+}
+
+claim Opponent.friend.strength is none
+
 pub type Command =
   | crack(Attempt)
   | look

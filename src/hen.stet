@@ -25,6 +25,15 @@ pub fn choose(nest: [Egg], strength: Strength, edit worths: Worths, edit rng: Rn
     result is some(crack) and eggs.is_winning(nest, crack)
   }
 
+  // The limit is written out again, so that a slip in `clever_sight` is caught.
+  spec is_in_sight = every crack: Crack {
+    if nest.has(crack.egg) { crack.egg <= 20 }
+  }
+
+  claim if strength is :clever and is_in_sight and eggs.can_win(nest) {
+    result is some(crack) and eggs.is_winning(nest, crack)
+  }
+
   legal = eggs.legal_cracks(nest)
   if looks_ahead(strength, legal) {
     if rng.choice(worths.winning_cracks(nest)) is some(crack) { return crack }

@@ -20,6 +20,20 @@ test "a weaker Hen overlooks wins that a stronger one sees" {
   expect choices([30], :perfect) == [5]
 }
 
+test "each Hen picks among just the cracks that she should, on both sides of 20" {
+  var worths = Worths.new(), rng = random.new(1), seen = Map<List<Int>, Bool>()
+  strength = each(Strength.all)
+  for egg in 2..=40 {
+    var picked = Set<model.Move>()
+    for _ in 0..100 {
+      crack = choose([12, egg], strength, edit worths, edit rng) else panic("12 can be cracked")
+      picked.add(model.Move { small: crack.small, large: crack.large })
+    }
+
+    expect picked == Set.of(model.hen_moves(strength.name, [12, egg], edit seen))
+  }
+}
+
 test "the Hen plays on when she's losing, until only primes are left" {
   strength = each(Strength.all)
   expect choices([18], strength) == [2, 3]

@@ -65,6 +65,30 @@ test "the student may go second, but only at the start" with scenarios {
   })
 }
 
+// Whether the Hen ever misses the one winning crack of the egg, when she starts 30 games with it.
+fn ever_misses(egg: Int, winning: Str, first_line: Str, options: Str) -> Bool {
+  games = "nest {egg}\nsecond\n".repeat(30)
+  printed = run_command("--seed 1 {options}", input: "{first_line}\n{games}").stdout
+  expect printed.count("The Hen cracked {egg} = ") == 30
+  printed.count("The Hen cracked {egg} = {winning},") < 30
+}
+
+test "the Hen that's asked for is the one that plays" with scenarios {
+  (first_line, options, misses_12, misses_30) = each(
+    ("opponent sleepy", "", true, true),
+    ("opponent clever", "", false, true),
+    ("opponent perfect", "--opponent sleepy", false, false),
+    ("", "--opponent sleepy", true, true),
+    ("", "--opponent clever", false, true),
+    ("", "--opponent perfect", false, false),
+    ("", "", false, false),
+  )
+  with_game(() => {
+    expect ever_misses(12, "2 x 6", first_line, options) == misses_12
+    expect ever_misses(30, "5 x 6", first_line, options) == misses_30
+  })
+}
+
 test "two friends take turns" with scenarios {
   with_game(() => {
     expect answer(["nest 6", "2 x 3"], "--opponent friend").ends_with("Player 2, your turn.")

@@ -32,3 +32,45 @@ pub fn is_win(nest: [Int]) -> Bool {
   var seen = Map<List<Int>, Bool>()
   can_force_win(nest, edit seen)
 }
+
+// A crack, by its two factors.
+pub data Move { small: Int, large: Int }
+
+pub fn Move.egg(self) -> Int { @small * @large }
+
+// Lists each move that the nest allows once, by egg and then by small factor.
+pub fn moves(nest: [Int]) -> List<Move> {
+  var found = List<Move>()
+  for egg in nest.sorted() {
+    for small in 2..egg {
+      if egg % small == 0 and small <= egg / small {
+        found.push_unique(Move { small, large: egg / small })
+      }
+    }
+  }
+
+  found
+}
+
+pub fn after(nest: [Int], move: Move) -> List<Int> {
+  var next = nest + [move.small + 1, move.large + 1]
+  _ = next.remove(next.find(move.egg()) else panic("the nest has the egg"))
+  next.sorted()
+}
+
+pub fn winning_moves(nest: [Int], edit seen: Map<List<Int>, Bool>) -> List<Move> {
+  var winning = List<Move>()
+  for move in moves(nest) {
+    if not can_force_win(after(nest, move), edit seen) { winning.push(move) }
+  }
+
+  winning
+}
+
+// The moves that a Hen of that name picks among, as NOTES.md has it.
+pub fn hen_moves(name: Str, nest: [Int], edit seen: Map<List<Int>, Bool>) -> List<Move> {
+  are_small = nest.all(egg => egg <= 20 or not has_factors(egg))
+  looks_ahead = name == "perfect" or (name == "clever" and are_small)
+  winning = winning_moves(nest, edit seen)
+  if looks_ahead and not winning.is_empty() { winning } else { moves(nest) }
+}
