@@ -4,6 +4,14 @@ test "a crack can be written in several ways" {
   expect parse(each("12 = 3 x 4", "3x4=12")) == :crack(Attempt { egg: 12, a: 3, b: 4 })
 }
 
+test "a crack's numbers are read as they were typed" (egg: Int, a: Int, b: Int) {
+  factors = "{a}{each(" x ", "X", " * ", " × ")}{b}"
+  lead = each("", " ", "crack ")
+  expect parse("{lead}{factors}") == :crack(Attempt { egg: none, a, b })
+  expect parse("{lead}{egg} = {factors}") == :crack(Attempt { egg, a, b })
+  expect parse("{lead}{factors}={egg}") == :crack(Attempt { egg, a, b })
+}
+
 test "a crack has exactly two whole factors" {
   expect parse(
     each("12", "3 4", "2 x 2 x 3", "2.5 x 4", "3 x", "12 =", "12 = 3 x 4 = 12", "crack")

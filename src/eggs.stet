@@ -39,7 +39,15 @@ pub fn cracks_of(egg: Egg) -> List<Crack> {
   cracks
 }
 
-pub fn is_prime(egg: Egg) -> Bool { cracks_of(egg).is_empty() }
+pub fn is_prime(egg: Egg) -> Bool {
+  claim result == not any crack: Crack { crack.egg == egg }
+
+  cracks_of(egg).is_empty()
+}
+
+pub spec fn can_crack(nest: [Egg]) -> Bool {
+  any crack: Crack { nest.has(crack.egg) }
+}
 
 // Lists every crack that the nest allows. Equal eggs have the same cracks, which are listed once.
 pub fn legal_cracks(nest: [Egg]) -> List<Crack> {

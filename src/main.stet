@@ -20,6 +20,9 @@ fn main() -> u8 {
 }
 
 fn play(options: Options) {
+  // The game only acts on what the latest line said.
+  claim before Session.obey(_, order) { last command.parse returned order }
+
   Console.print("CRACKING NUMBER EGGS\n{session.rules}")
   Console.print("Type a crack as its two factors, like 3 x 4, or type help.\n")
   var sitting =

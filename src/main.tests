@@ -47,6 +47,8 @@ test "a foul is explained, and costs no turn" with scenarios {
     expect answer(["nest 24 7", "4 x 7"]) == "4 x 7 is 28, and there's no 28 in the nest."
     expect answer(["nest 24 7", "1 x 7"]) == "7 is prime, so it can't be cracked."
     expect answer(["nest 24 7", "1 x 24"]) == "Both factors have to be above one."
+    expect answer(["nest 24 7", "4294967296 x 4294967296"])
+      == "4294967296 x 4294967296 is far from any egg in the nest."
     expect answer(["nest 24 7", "1 x 24", "dance", "nest 5 7", "look"])
       == "  Nest: (24)   primes: 7\nYour turn."
   })

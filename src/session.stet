@@ -4,13 +4,15 @@ import ./coach
 import ./command { Command, Mistake, Opponent }
 import ./deal { Level }
 import ./eggs { Crack, Egg }
-import ./game { Attempt, Foul, Game, Seat }
+import ./game { Attempt, Foul, Game, Seat, Turn }
 import ./handicap
 import ./hen
 import ./review
 import ./tree
 import ./wording
 import ./worth { Worths }
+
+part session_terms
 
 pub const rules = """
   Take turns to crack an egg into two factors above one. Both factors grow by
@@ -57,7 +59,18 @@ pub fn Session.start(opponent: Opponent, level: Level, seed: Int) -> Session {
 }
 
 pub fn Session.obey(edit self, command: Command) {
+  // The crack that was typed is the one that's played, for the player whose turn it was.
+  claim if command is :crack(attempt) { @answers_attempt(old self, attempt) }
+
+  // Asking changes nothing, not even the nests and replies that a seed will bring.
+  claim if is_question(command) { @is_unchanged(old self) }
+
   if command is :crack(_) | :hint | :why and @game.winner() is not none {
+    // Any attempt is a foul by now, since a legal one would name a crack.
+    prove if command is :crack(attempt) {
+      every egg in @game.nest { Crack.of(egg, attempt.a, attempt.b) is none }
+    }
+
     return Console.print("This game is over. Type again or new.")
   }
 
@@ -161,6 +174,8 @@ fn Session.begin(edit self, nest: [Egg], starter: Seat) {
 }
 
 fn Session.crack(edit self, attempt: Attempt) {
+  claim @answers_attempt(old self, attempt)
+
   crack = @game.referee(attempt) catch foul { return Console.print(foul_text(foul, attempt)) }
   @play(crack)
   @carry_on()
@@ -188,6 +203,7 @@ fn Session.play(edit self, crack: Crack) {
 
 // Lets the Hen move if it's her turn, and then shows where the game stands.
 fn Session.carry_on(edit self) {
+  claim @goes_on_from(old @game.turns, old @game.nest, old @game.to_move)
   claim if old @game.to_move is :one { @game == old @game }
   claim if @opponent is :perfect and old @game.to_move is :two and eggs.can_win(old @game.nest) {
     @game.to_move is :one and not eggs.can_win(@game.nest)

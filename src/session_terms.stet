@@ -1,0 +1,44 @@
+// The terms in which a Session's claims say what each command does. None of this runs.
+part of session
+
+spec fn is_question(command: Command) -> Bool {
+  command is :look | :hint | :why | :tree(_, _) | :review | :list_handicaps | :rules | :help | :quit
+}
+
+// Only the worths may differ, and those are proved right whatever they remember.
+spec fn Session.is_unchanged(self, before: Session) -> Bool {
+  @game == before.game
+    and @opponent == before.opponent
+    and @level == before.level
+    and identical(@rng, before.rng)
+}
+
+// The game stands at this position, or one crack later if the Hen had a crack to make there.
+spec fn Session.goes_on_from(self, turns: [Turn], nest: [Egg], to_move: Seat) -> Bool {
+  if to_move is :two and @opponent is not :friend and eggs.can_crack(nest) {
+    @game.turns.last() is some(reply)
+      and @game.turns == turns + [reply]
+      and reply.seat is :two
+      and reply.nest == nest
+  } else {
+    @game.turns == turns and @game.nest == nest and @game.to_move == to_move
+  }
+}
+
+// A legal attempt is played with just its two factors, and a foul changes nothing.
+spec fn Session.answers_attempt(self, before: Session, attempt: Attempt) -> Bool {
+  was = before.game
+  product = attempt.a * attempt.b
+  is_legal = attempt.a > 1
+    and attempt.b > 1
+    and (attempt.egg is none or attempt.egg == product)
+    and any egg in was.nest { egg == product }
+  if not is_legal { return @is_unchanged(before) }
+
+  @game.turns.get(was.turns.size) is some(turn)
+    and turn.seat == was.to_move
+    and turn.nest == was.nest
+    and turn.crack.small == min(attempt.a, attempt.b)
+    and turn.crack.large == max(attempt.a, attempt.b)
+    and @goes_on_from(was.turns + [turn], eggs.hatched(was.nest, turn.crack), was.to_move.other())
+}
