@@ -40,6 +40,7 @@ pub fn Game.play(edit self, crack: Crack) {
   proved require @nest.has(crack.egg)
   claim @nest == eggs.hatched(old @nest, crack) and @to_move != old @to_move
   claim @turns == old @turns + [Turn { seat: old @to_move, nest: old @nest, crack }]
+  claim @first_nest() == (old self).first_nest()
 
   @turns.push(Turn { seat: @to_move, nest: @nest, crack })
   @nest = eggs.hatch(@nest, crack)
@@ -56,6 +57,9 @@ pub fn Game.rewind(edit self, at: Int) {
   @to_move = @turns[at].seat
   @turns.truncate(at)
 }
+
+// Whether that player can force a win from here, whoever is to move.
+pub spec fn Game.favors(self, seat: Seat) -> Bool { eggs.can_win(@nest) == (@to_move == seat) }
 
 // Returns none while there's still an egg to crack.
 pub fn Game.winner(self) -> Seat? {

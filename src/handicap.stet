@@ -4,6 +4,15 @@ import ./worth { Worths }
 
 pub type Change = remove(Egg) | add(Egg) | go_second
 
+// The two nests differ by just this change, and have as many as each other of every other egg.
+pub spec fn Change.leads(self, from: [Egg], to: [Egg]) -> Bool {
+  match self {
+    :remove(egg) => is_permutation(to + [egg], from)
+    :add(egg) => is_permutation(to, from + [egg])
+    :go_second => to == from
+  }
+}
+
 // How many of a nest's first cracks win.
 data Odds { winning: Size, legal: Size }
 
@@ -17,6 +26,9 @@ pub type Offer { pub readonly change: Change, pub readonly nest: List<Egg>, odds
 // Lists the changes that give the player to move a win, or a larger share of winning cracks than
 // they have now.
 pub fn offers(nest: [Egg], edit worths: Worths) -> List<Offer> {
+  claim every offer in result { offer.change.leads(nest, offer.nest) }
+  claim eggs.can_win(nest) or result.any(offer => offer.change is :go_second)
+
   now = odds(nest, edit worths)
   var found = List<Offer>()
   for change in egg_changes(nest) {
@@ -44,6 +56,8 @@ fn egg_changes(nest: [Egg]) -> List<Change> {
 }
 
 fn Change.applied_to(self, nest: [Egg]) -> List<Egg> {
+  claim @leads(nest, result)
+
   var changed = copy nest
   match self {
     :remove(egg) =>
@@ -56,6 +70,12 @@ fn Change.applied_to(self, nest: [Egg]) -> List<Egg> {
 }
 
 pub fn Offer.describe(self) -> Text {
+  claim match @change {
+    :remove(egg) => result.starts_with("Take out ({egg})")
+    :add(egg) => result.starts_with("Put in ({egg})")
+    :go_second => result.starts_with("Go second")
+  }
+
   chances = "{@odds.winning} of {@odds.legal.with_noun("first crack")} will win"
   match @change {
     :remove(egg) => "Take out ({egg}): {chances}."

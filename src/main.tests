@@ -156,6 +156,23 @@ test "after a game, a handicap is for a rematch" with scenarios {
   })
 }
 
+test "between friends, going second gives either player the winning side" with scenarios {
+  with_game(() => {
+    expect answer(["nest 6", "handicap 4"], "--opponent friend") == """
+      Go second: every first crack has a winning reply.
+        Nest: (6)
+      Player 2, your turn.
+      """
+    expect answer(["nest 6", "second", "handicap"], "--opponent friend")
+      .starts_with("Ways to give Player 2 a better chance")
+    expect answer(["nest 6", "second", "handicap 4"], "--opponent friend") == """
+      Go second: every first crack has a winning reply.
+        Nest: (6)
+      Player 1, your turn.
+      """
+  })
+}
+
 test "a huge egg comes with a warning" with scenarios {
   with_game(() => {
     expect answer(["nest 10000000000000"]).starts_with("That's a huge egg")

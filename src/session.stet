@@ -5,7 +5,7 @@ import ./command { Command, Mistake, Opponent }
 import ./deal { Level }
 import ./eggs { Crack, Egg }
 import ./game { Attempt, Foul, Game, Seat, Turn }
-import ./handicap
+import ./handicap { Offer }
 import ./hen
 import ./review
 import ./tree
@@ -61,6 +61,9 @@ pub fn Session.start(opponent: Opponent, level: Level, seed: Int) -> Session {
 pub fn Session.obey(edit self, command: Command) {
   // The crack that was typed is the one that's played, for the player whose turn it was.
   claim if command is :crack(attempt) { @answers_attempt(old self, attempt) }
+
+  // A handicap is the one with that number, and the player that it's for can win it.
+  claim if command is :take_handicap(number) { @answers_handicap(old self, number) }
 
   // Asking changes nothing, not even the nests and replies that a seed will bring.
   claim if is_question(command) { @is_unchanged(old self) }
@@ -169,6 +172,8 @@ fn Session.go_second(edit self) {
 }
 
 fn Session.begin(edit self, nest: [Egg], starter: Seat) {
+  claim @goes_on_from([], nest, starter)
+
   @game = Game.new(nest, starter)
   @carry_on()
 }
@@ -274,6 +279,8 @@ fn Session.list_handicaps(edit self) {
 }
 
 fn Session.take_handicap(edit self, number: Int) {
+  claim @answers_handicap(old self, number)
+
   offers = handicap.offers(@nest_to_tilt(), edit @worths)
   if not (1 <= number <= offers.size) { return Console.print(Mistake.handicap.advice) }
 

@@ -42,3 +42,23 @@ spec fn Session.answers_attempt(self, before: Session, attempt: Attempt) -> Bool
     and turn.crack.large == max(attempt.a, attempt.b)
     and @goes_on_from(was.turns + [turn], eggs.hatched(was.nest, turn.crack), was.to_move.other())
 }
+
+// A number that's on the list starts that offer, and any other changes nothing.
+spec fn Session.answers_handicap(self, before: Session, number: Int) -> Bool {
+  was = before.game
+  tilted = if eggs.can_crack(was.nest) { was.nest } else { was.first_nest() }
+  helped = if before.opponent is :friend { was.to_move } else { Seat.one }
+  any handicap.offers(nest, _) returned offers {
+    nest == tilted
+      and if offers.get(number - 1) is some(offer) {
+        offer.change.leads(tilted, @game.first_nest()) and @starts(offer, helped)
+      } else {
+        @is_unchanged(before)
+      }
+  }
+}
+
+spec fn Session.starts(self, offer: Offer, helped: Seat) -> Bool {
+  starter = if offer.change is :go_second { helped.other() } else { helped }
+  @goes_on_from([], offer.nest, starter) and @game.favors(helped)
+}
