@@ -121,6 +121,16 @@ test "a review shows the win that was missed" with scenarios {
   })
 }
 
+test "the end of a game counts every win that a person missed" with scenarios {
+  with_game(() => {
+    // Every crack but the last hands the win to the other player.
+    expect answer(
+      ["nest 12 12 4", "3 x 4", "2 x 2", "2 x 2", "3 x 4", "2 x 2"],
+      "--opponent friend",
+    ).contains("The coach spotted 4 missed wins.")
+  })
+}
+
 test "undo goes back to the last human crack" with scenarios {
   with_game(() => {
     expect answer(["nest 12", "3 x 4", "undo"]) == "Took back 12 = 3 x 4.\n  Nest: (12)\nYour turn."

@@ -244,12 +244,19 @@ fn Session.review(edit self) {
   }
 }
 
-fn Session.mention_missed_wins(edit self) {
+fn Session.count_missed_wins(edit self) -> Int {
+  claim result == @game.turns.count(turn => is_missed_by_human(turn, @opponent))
+
   var missed = 0
   for turn in @game.turns {
     if @is_human(turn.seat) and review.judge(turn, edit @worths) is :missed_win(_) { missed += 1 }
   }
 
+  missed
+}
+
+fn Session.mention_missed_wins(edit self) {
+  missed = @count_missed_wins()
   if missed > 0 {
     Console.print("The coach spotted {missed.with_noun("missed win")}. Type review to see.")
   }

@@ -62,3 +62,9 @@ spec fn Session.starts(self, offer: Offer, helped: Seat) -> Bool {
   starter = if offer.change is :go_second { helped.other() } else { helped }
   @goes_on_from([], offer.nest, starter) and @game.favors(helped)
 }
+
+spec fn is_missed_by_human(turn: Turn, opponent: Opponent) -> Bool {
+  (turn.seat is :one or opponent is :friend)
+    and eggs.can_win(turn.nest)
+    and not eggs.is_winning(turn.nest, turn.crack)
+}
