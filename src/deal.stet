@@ -45,6 +45,8 @@ fn random_nest(level: Level, edit rng: Rng) -> List<Egg> {
 // Deals a nest that the first player can win, though at least half of the first cracks lose.
 pub fn winnable(level: Level, edit worths: Worths, edit rng: Rng) -> List<Egg> {
   claim any crack: Crack { eggs.is_winning(result, crack) }
+  claim 2 * eggs.legal_cracks(result).count(crack => eggs.is_winning(result, crack))
+    <= eggs.legal_cracks(result).size
   claim suits(level, result)
 
   loop {

@@ -27,11 +27,16 @@ pub fn cracks_of(egg: Egg) -> List<Crack> {
     if crack.egg == egg { result.has(crack) }
   }
 
+  claim every crack: Crack { result.count_of(crack) <= 1 }
+
   var cracks = List<Crack>()
   for small in 2..egg.isqrt() + 1 {
     invariant every crack: Crack {
       if crack.egg == egg and crack.small < small { cracks.has(crack) }
     }
+
+    invariant every crack in cracks { crack.egg == egg and crack.small < small }
+    invariant every crack: Crack { cracks.count_of(crack) <= 1 }
 
     if egg % small == 0 { cracks.push(Crack { egg, small, large: egg / small }) }
   }
@@ -52,9 +57,13 @@ pub spec fn can_crack(nest: [Egg]) -> Bool {
 // Lists every crack that the nest allows. Equal eggs have the same cracks, which are listed once.
 pub fn legal_cracks(nest: [Egg]) -> List<Crack> {
   claim every crack: Crack { result.has(crack) == nest.has(crack.egg) }
+  claim every crack: Crack { result.count_of(crack) <= 1 }
 
   var cracks = List<Crack>()
   for at, egg in nest {
+    invariant every crack: Crack { cracks.has(crack) == nest[..at].has(crack.egg) }
+    invariant every crack: Crack { cracks.count_of(crack) <= 1 }
+
     if not nest[..at].has(egg) { cracks.append(cracks_of(egg)) }
   }
 

@@ -16,6 +16,11 @@ pub spec fn Change.leads(self, from: [Egg], to: [Egg]) -> Bool {
 // How many of a nest's first cracks win.
 data Odds { winning: Size, legal: Size }
 
+spec fn Odds.are_true_of(self, nest: [Egg]) -> Bool {
+  legal = eggs.legal_cracks(nest)
+  @legal == legal.size and @winning == legal.count(crack => eggs.is_winning(nest, crack))
+}
+
 // The smallest eggs that are worth 1, 2 and 3.
 const spare_eggs: List<Egg> = [4, 12, 30]
 
@@ -28,15 +33,15 @@ pub type Offer { pub readonly change: Change, pub readonly nest: List<Egg>, odds
 pub fn offers(nest: [Egg], edit worths: Worths) -> List<Offer> {
   claim every offer in result { offer.change.leads(nest, offer.nest) }
   claim eggs.can_win(nest) or result.any(offer => offer.change is :go_second)
+  claim every offer in result { offer.odds.are_true_of(offer.nest) }
 
   now = odds(nest, edit worths)
   var found = List<Offer>()
   for change in egg_changes(nest) {
     changed = change.applied_to(nest)
     then = odds(changed, edit worths)
-    if then.winning > 0 and then.winning * now.legal > now.winning * then.legal {
-      found.push(Offer { change, nest: changed, odds: then })
-    }
+    is_better = now.winning == 0 or then.winning * now.legal > now.winning * then.legal
+    if then.winning > 0 and is_better { found.push(Offer { change, nest: changed, odds: then }) }
   }
 
   if now.winning == 0 { found.push(Offer { change: :go_second, nest, odds: now }) }
@@ -45,6 +50,7 @@ pub fn offers(nest: [Egg], edit worths: Worths) -> List<Offer> {
 
 fn odds(nest: [Egg], edit worths: Worths) -> Odds {
   claim (result.winning > 0) == eggs.can_win(nest)
+  claim result.are_true_of(nest)
 
   Odds { winning: worths.winning_cracks(nest).size, legal: eggs.legal_cracks(nest).size }
 }

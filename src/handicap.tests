@@ -34,3 +34,18 @@ test "a full search wins every offer, and a lost nest always gets one" (small: [
     expect model.is_win(offer.nest.map(egg => egg)) == (offer.change is not :go_second)
   }
 }
+
+test "the offers and their odds are the model's, for every two eggs up to 30" {
+  var worths = Worths.new(), seen = Map<List<Int>, Bool>()
+  for a in 2..=30 {
+    for b in 2..=30 {
+      found = offers([a, b], edit worths).map(offer => model.Handicap {
+        wording: offer.describe(),
+        nest: offer.nest.map(egg => Int(egg)).sorted(),
+        goes_second: offer.change is :go_second,
+      })
+
+      expect found == model.handicaps([a, b], edit seen)
+    }
+  }
+}

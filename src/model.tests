@@ -74,3 +74,37 @@ pub fn hen_moves(name: Str, nest: [Int], edit seen: Map<List<Int>, Bool>) -> Lis
   winning = winning_moves(nest, edit seen)
   if looks_ahead and not winning.is_empty() { winning } else { moves(nest) }
 }
+
+pub data Handicap { wording: Text, nest: List<Int>, goes_second: Bool = false }
+
+// The handicaps that NOTES.md promises, in the order that the game numbers them.
+pub fn handicaps(nest: [Int], edit seen: Map<List<Int>, Bool>) -> List<Handicap> {
+  sorted = nest.sorted()
+  var changes = List<(Text, List<Int>)>()
+  for at, egg in sorted {
+    if has_factors(egg) {
+      changes.push_unique(("Take out ({egg})", sorted[..at] + sorted[at + 1..]))
+    }
+  }
+
+  for egg in [4, 12, 30] { changes.push(("Put in ({egg})", (sorted + [egg]).sorted())) }
+
+  winning_now = winning_moves(nest, edit seen).size
+  var found = List<Handicap>()
+  for (change, changed) in changes {
+    winning = winning_moves(changed, edit seen).size
+    legal = moves(changed).size
+    if winning > 0 and (winning_now == 0 or winning * moves(nest).size > winning_now * legal) {
+      wording =
+        "{change}: {winning} of {legal} first crack{if legal == 1 { "" } else { "s" }} will win."
+      found.push(Handicap { wording, nest: changed })
+    }
+  }
+
+  if winning_now == 0 {
+    wording = "Go second: every first crack has a winning reply."
+    found.push(Handicap { wording, nest: sorted, goes_second: true })
+  }
+
+  found
+}

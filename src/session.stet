@@ -248,7 +248,10 @@ fn Session.count_missed_wins(edit self) -> Int {
   claim result == @game.turns.count(turn => is_missed_by_human(turn, @opponent))
 
   var missed = 0
-  for turn in @game.turns {
+  for at, turn in @game.turns {
+    // The prover finds this by itself, but slowly.
+    invariant missed == @game.turns[..at].count(done => is_missed_by_human(done, @opponent))
+
     if @is_human(turn.seat) and review.judge(turn, edit @worths) is :missed_win(_) { missed += 1 }
   }
 

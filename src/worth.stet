@@ -88,6 +88,7 @@ pub fn Worths.can_win(edit self, nest: [Egg]) -> Bool {
 // Lists the cracks after which the other player can't force a win.
 pub fn Worths.winning_cracks(edit self, nest: [Egg]) -> List<Crack> {
   claim every crack: Crack { result.has(crack) == eggs.is_winning(nest, crack) }
+  claim result.size == eggs.legal_cracks(nest).count(crack => eggs.is_winning(nest, crack))
   claim result.is_empty() == not eggs.can_win(nest)
 
   legal = eggs.legal_cracks(nest)
@@ -96,6 +97,8 @@ pub fn Worths.winning_cracks(edit self, nest: [Egg]) -> List<Crack> {
     invariant every other: Crack {
       winning.has(other) == (legal[..at].has(other) and eggs.is_winning(nest, other))
     }
+
+    invariant winning.size == legal[..at].count(done => eggs.is_winning(nest, done))
 
     if not @can_win(eggs.hatch(nest, crack)) { winning.push(crack) }
   }
