@@ -9,6 +9,8 @@ pub table Seat.other(self) -> Seat {
   :two => :one
 }
 
+claim every seat: Seat { seat.other() != seat }
+
 // A crack that was played, with the nest as it stood before it.
 pub data Turn { seat: Seat, nest: List<Egg>, crack: Crack }
 
@@ -28,6 +30,7 @@ spec fn leads_to(turn: Turn, nest: [Egg], to_move: Seat) -> Bool {
 
 pub fn Game.new(nest: [Egg], starter: Seat) -> Game {
   claim result.nest == nest and result.to_move == starter and result.turns.is_empty()
+  claim result.first_nest() == nest
 
   Game { nest, to_move: starter, turns: [] }
 }
@@ -52,6 +55,7 @@ pub fn Game.rewind(edit self, at: Int) {
   require 0 <= at < @turns.size
   claim @turns == (old @turns)[..at]
   claim @nest == (old @turns)[at].nest and @to_move == (old @turns)[at].seat
+  claim @first_nest() == (old self).first_nest()
 
   @nest = @turns[at].nest
   @to_move = @turns[at].seat

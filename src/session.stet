@@ -45,6 +45,8 @@ pub type Session { game: Game, opponent: Opponent, level: Level, worths: Worths,
 
 // Deals the first nest.
 pub fn Session.start(opponent: Opponent, level: Level, seed: Int) -> Session {
+  claim result.opponent == opponent and result.level == level and result.has_winnable_deal()
+
   var session = Session {
     game: Game.new([], :one),
     opponent,
@@ -59,6 +61,17 @@ pub fn Session.start(opponent: Opponent, level: Level, seed: Int) -> Session {
 }
 
 pub fn Session.obey(edit self, command: Command) {
+  claim @opponent == if command is :opponent(asked) { asked } else { old @opponent }
+  claim @level
+    == if command is :new(some(asked)) | :mystery(some(asked)) { asked } else { old @level }
+
+  claim if command is :new(_) { @has_winnable_deal() }
+  claim if command is :mystery(_) { @has_mystery_deal() }
+  claim if command is :nest(nest) { @answers_nest(old self, nest) }
+  claim if command is :again | :opponent(_) { @goes_on_from([], (old @game).first_nest(), :one) }
+  claim if command is :second { @answers_second(old self) }
+  claim if command is :undo { @answers_undo(old self) }
+
   // The crack that was typed is the one that's played, for the player whose turn it was.
   claim if command is :crack(attempt) { @answers_attempt(old self, attempt) }
 
@@ -132,6 +145,7 @@ fn Session.is_human(self, seat: Seat) -> Bool { seat is :one or @opponent is :fr
 
 fn Session.deal_winnable(edit self) {
   claim @game.to_move is :one and eggs.can_win(@game.nest)
+  claim @has_winnable_deal()
 
   nest = deal.winnable(@level, edit @worths, edit @rng)
   Console.print("A new {@level.name} nest. It's winnable, if you find the right first crack.")
@@ -139,6 +153,8 @@ fn Session.deal_winnable(edit self) {
 }
 
 fn Session.deal_mystery(edit self) {
+  claim @has_mystery_deal()
+
   nest = deal.mystery(@level, edit @worths, edit @rng)
   Console.print("A mystery nest. Crack an egg if you think it pays to go first, or type second.")
   @begin(nest, :one)
@@ -155,6 +171,8 @@ fn warn_if_huge(nest: [Egg]) {
 }
 
 fn Session.use_nest(edit self, nest: [Egg]) {
+  claim @answers_nest(old self, nest)
+
   warn_if_huge(nest)
   if nest.all(egg => eggs.is_prime(egg)) {
     return Console.print("Primes can't be cracked, so a nest needs some other egg too.")
@@ -164,6 +182,8 @@ fn Session.use_nest(edit self, nest: [Egg]) {
 }
 
 fn Session.go_second(edit self) {
+  claim @answers_second(old self)
+
   if not @game.turns.is_empty() {
     return Console.print("It's too late for that: an egg has been cracked.")
   }
@@ -226,6 +246,8 @@ fn Session.carry_on(edit self) {
 
 // Against the Hen, this takes back her reply too.
 fn Session.undo(edit self) {
+  claim @answers_undo(old self)
+
   at = @game.turns.find_last_where(turn => @is_human(turn.seat))
     else return Console.print("There's no crack of yours to take back.")
   Console.print("Took back {wording.equation(@game.turns[at].crack)}.")

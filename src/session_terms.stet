@@ -5,6 +5,8 @@ spec fn is_question(command: Command) -> Bool {
   command is :look | :hint | :why | :tree(_, _) | :review | :list_handicaps | :rules | :help | :quit
 }
 
+spec fn is_hens(seat: Seat, opponent: Opponent) -> Bool { seat is :two and opponent is not :friend }
+
 // Only the worths may differ, and those are proved right whatever they remember.
 spec fn Session.is_unchanged(self, before: Session) -> Bool {
   @game == before.game
@@ -15,7 +17,7 @@ spec fn Session.is_unchanged(self, before: Session) -> Bool {
 
 // The game stands at this position, or one crack later if the Hen had a crack to make there.
 spec fn Session.goes_on_from(self, turns: [Turn], nest: [Egg], to_move: Seat) -> Bool {
-  if to_move is :two and @opponent is not :friend and eggs.can_crack(nest) {
+  if is_hens(to_move, @opponent) and eggs.can_crack(nest) {
     @game.turns.last() is some(reply)
       and @game.turns == turns + [reply]
       and reply.seat is :two
@@ -23,6 +25,42 @@ spec fn Session.goes_on_from(self, turns: [Turn], nest: [Egg], to_move: Seat) ->
   } else {
     @game.turns == turns and @game.nest == nest and @game.to_move == to_move
   }
+}
+
+spec fn Session.has_deal(self) -> Bool {
+  @game.turns.is_empty() and @game.to_move is :one and deal.suits(@level, @game.nest)
+}
+
+spec fn Session.has_winnable_deal(self) -> Bool { @has_deal() and @game.favors(:one) }
+
+// No one nest shows that a coin was tossed, so this says where the nest came from.
+spec fn Session.has_mystery_deal(self) -> Bool {
+  @has_deal() and any deal.mystery returned nest { nest == @game.nest }
+}
+
+spec fn Session.answers_nest(self, before: Session, nest: [Egg]) -> Bool {
+  if eggs.can_crack(nest) { @goes_on_from([], nest, :one) } else { @is_unchanged(before) }
+}
+
+spec fn Session.answers_second(self, before: Session) -> Bool {
+  was = before.game
+  if was.turns.is_empty() {
+    @goes_on_from([], was.nest, was.to_move.other())
+  } else {
+    @is_unchanged(before)
+  }
+}
+
+// The game is back to just before the last crack that a person made, if there was one.
+spec fn Session.answers_undo(self, before: Session) -> Bool {
+  turns = before.game.turns
+  if turns.all(turn => is_hens(turn.seat, before.opponent)) { return @is_unchanged(before) }
+
+  at = @game.turns.size
+  turns.get(at) is some(undone)
+    and not is_hens(undone.seat, before.opponent)
+    and turns[at + 1..].all(turn => is_hens(turn.seat, before.opponent))
+    and @goes_on_from(turns[..at], undone.nest, undone.seat)
 }
 
 // A legal attempt is played with just its two factors, and a foul changes nothing.
@@ -64,7 +102,7 @@ spec fn Session.starts(self, offer: Offer, helped: Seat) -> Bool {
 }
 
 spec fn is_missed_by_human(turn: Turn, opponent: Opponent) -> Bool {
-  (turn.seat is :one or opponent is :friend)
+  not is_hens(turn.seat, opponent)
     and eggs.can_win(turn.nest)
     and not eggs.is_winning(turn.nest, turn.crack)
 }
