@@ -30,6 +30,8 @@ fn play(options: Options) {
 
   var input = io.stdin()
   while input.read_line() is some(line) {
+    invariant sitting.is_in_order()
+
     order = command.parse(line.utf8_lossy()) catch mistake {
       Console.print(mistake.advice)
       continue

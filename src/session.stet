@@ -46,6 +46,7 @@ pub type Session { game: Game, opponent: Opponent, level: Level, worths: Worths,
 // Deals the first nest.
 pub fn Session.start(opponent: Opponent, level: Level, seed: Int) -> Session {
   claim result.opponent == opponent and result.level == level and result.has_winnable_deal()
+  claim result.is_in_order()
 
   var session = Session {
     game: Game.new([], :one),
@@ -61,6 +62,9 @@ pub fn Session.start(opponent: Opponent, level: Level, seed: Int) -> Session {
 }
 
 pub fn Session.obey(edit self, command: Command) {
+  proved require @is_in_order()
+  claim @is_in_order()
+
   claim @opponent == if command is :opponent(asked) { asked } else { old @opponent }
   claim @level
     == if command is :new(some(asked)) | :mystery(some(asked)) { asked } else { old @level }

@@ -1,6 +1,20 @@
 // The terms in which a Session's claims say what each command does. None of this runs.
 part of session
 
+// What holds between any two commands. It isn't a claim on the type, because the Hen's reply is
+// made by a method that's called when it's her turn.
+pub spec fn Session.is_in_order(self) -> Bool {
+  // Nobody wins without a crack, and a person is never asked to crack for the Hen.
+  eggs.can_crack(@game.first_nest())
+    and not (is_hens(@game.to_move, @opponent) and eggs.can_crack(@game.nest))
+    and (@opponent is not :perfect
+      or every turn in @game.turns { turn.seat is :one or not is_slip(turn) })
+}
+
+spec fn is_slip(turn: Turn) -> Bool {
+  eggs.can_win(turn.nest) and not eggs.is_winning(turn.nest, turn.crack)
+}
+
 spec fn is_question(command: Command) -> Bool {
   command is :look | :hint | :why | :tree(_, _) | :review | :list_handicaps | :rules | :help | :quit
 }
@@ -22,6 +36,7 @@ spec fn Session.goes_on_from(self, turns: [Turn], nest: [Egg], to_move: Seat) ->
       and @game.turns == turns + [reply]
       and reply.seat is :two
       and reply.nest == nest
+      and (@opponent is not :perfect or not is_slip(reply))
   } else {
     @game.turns == turns and @game.nest == nest and @game.to_move == to_move
   }
@@ -102,7 +117,5 @@ spec fn Session.starts(self, offer: Offer, helped: Seat) -> Bool {
 }
 
 spec fn is_missed_by_human(turn: Turn, opponent: Opponent) -> Bool {
-  not is_hens(turn.seat, opponent)
-    and eggs.can_win(turn.nest)
-    and not eggs.is_winning(turn.nest, turn.crack)
+  not is_hens(turn.seat, opponent) and is_slip(turn)
 }
