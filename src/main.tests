@@ -92,19 +92,14 @@ test "the Hen that's asked for is the one that plays" with scenarios {
   })
 }
 
-// The eggs that can be cracked, in the first nest that the text shows.
-fn eggs_shown(printed: Str) -> List<Int> {
-  line = printed.lines().first_where(line => line.contains("Nest:")) else panic("a nest is shown")
-  line.words().filter_map(word => word.strip_prefix("(")?.trim_suffix(")").to_int())
-}
-
 test "new and mystery keep the last level" with scenarios {
   (level, egg_count) = each(("easy", 2), ("medium", 3), ("hard", 4))
   asked = each("new", "mystery")
   with_game(() => {
-    expect eggs_shown(answer([asked], "--level {level}")).size == egg_count
+    expect model.eggs_shown(answer([asked], "--level {level}")).size == egg_count
     for earlier in ["new {level}", "mystery {level}"] {
-      expect eggs_shown(answer([earlier, "nest 12", asked], "--level medium")).size == egg_count
+      expect model.eggs_shown(answer([earlier, "nest 12", asked], "--level medium")).size
+        == egg_count
     }
   })
 }
@@ -114,7 +109,7 @@ test "a new nest is always winnable, and a mystery about half the time" with sce
   with_game(() => {
     printed = run_command("--seed 1", input: "{asked}\n".repeat(100)).stdout
     nests = printed.lines().filter(line => line.contains("Nest:")).last_items(100)
-    expect fewest <= nests.count(line => model.is_win(eggs_shown(line))) <= most
+    expect fewest <= nests.count(line => model.is_win(model.eggs_shown(line))) <= most
   })
 }
 

@@ -108,3 +108,20 @@ pub fn handicaps(nest: [Int], edit seen: Map<List<Int>, Bool>) -> List<Handicap>
 
   found
 }
+
+// How a sorted nest looks on the screen.
+pub fn shown(nest: [Int]) -> Text {
+  var whole = "", primes = ""
+  for egg in nest {
+    if has_factors(egg) { whole.add("({egg}) ") } else { primes.add(" {egg}") }
+  }
+
+  if whole == "" { whole = "nothing to crack " }
+  if primes == "" { whole.trim_end() } else { "{whole}  primes:{primes}" }
+}
+
+// The eggs that can be cracked, in the first nest that the text shows.
+pub fn eggs_shown(printed: Str) -> List<Int> {
+  line = printed.lines().first_where(line => line.contains("Nest:")) else panic("a nest is shown")
+  line.words().filter_map(word => word.strip_prefix("(")?.trim_suffix(")").to_int())
+}

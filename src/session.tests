@@ -1,0 +1,266 @@
+// Runs commands on the game and on a plain model of a sitting, and compares all that's printed.
+// The model reads the random choices off the screen, and checks that each was allowed.
+import ./command
+import ./model { Move }
+
+type Player = Int where 1 <= it <= 2
+data Played { player: Player, nest: List<Int>, move: Move }
+
+type Sitting {
+  opponent: Text,
+  start: List<Int> = [],
+  nest: List<Int> = [],
+  player: Player = 1,
+  played: List<Played> = [],
+  seen: Map<List<Int>, Bool> = Map(),
+  screen: List<Text> = [],  // What the game printed that the model hasn't accounted for yet.
+}
+
+fn Sitting.next_line(edit self) -> Text {
+  expect not @screen.is_empty()
+  @screen.remove(0)
+}
+
+fn Sitting.expect_line(edit self, expected: Str) { expect @next_line() == expected }
+
+// Returns the position of the line that was printed.
+fn Sitting.expect_one_of(edit self, allowed: [Text]) -> Int {
+  line = @next_line()
+  expect allowed.has(line)
+  allowed.find(line) else panic("it's allowed")
+}
+
+fn Sitting.is_over(self) -> Bool { model.moves(@nest).is_empty() }
+fn Sitting.is_hen(self, player: Player) -> Bool { player == 2 and @opponent != "friend" }
+
+fn Sitting.name(self, player: Player) -> Text {
+  if @opponent == "friend" { "Player {player}" } else if player == 1 { "You" } else { "The Hen" }
+}
+
+fn equation(move: Move) -> Text { "{move.egg()} = {move.small} x {move.large}" }
+
+fn Sitting.news_of(self, move: Move) -> Text {
+  "{@name(@player)} cracked {equation(move)}, and out came {move.small + 1} and {move.large + 1}."
+}
+
+fn Sitting.play(edit self, move: Move) {
+  @played.push(Played { player: @player, nest: @nest, move })
+  @nest = model.after(@nest, move)
+  @player = 3 - @player
+}
+
+fn Sitting.begin(edit self, nest: [Int], player: Player) {
+  @start = nest.sorted()
+  @nest = nest.sorted()
+  @player = player
+  @played.clear()
+  @expect_status()
+}
+
+fn Sitting.expect_status(edit self) {
+  @expect_line("  Nest: {model.shown(@nest)}")
+  if @is_hen(@player) and not @is_over() {
+    allowed = model.hen_moves(@opponent, @nest, edit @seen)
+    @play(allowed[@expect_one_of(allowed.map(move => @news_of(move)))])
+    @expect_line("  Nest: {model.shown(@nest)}")
+  }
+
+  if not @is_over() {
+    return @expect_line(
+      if @opponent == "friend" { "Player {@player}, your turn." } else { "Your turn." }
+    )
+  }
+
+  @expect_line("{@name(@played[@played.size - 1].player)} cracked the last egg and won!")
+  var missed = 0
+  for turn in copy @played {
+    winning = model.winning_moves(turn.nest, edit @seen)
+    if not @is_hen(turn.player) and not winning.is_empty() and not winning.has(turn.move) {
+      missed += 1
+    }
+  }
+
+  if missed > 0 {
+    @expect_line(
+      "The coach spotted {missed} missed win{if missed > 1 { "s" } else { "" }}. Type review to see."
+    )
+  }
+
+  @expect_line("Type again or new.")
+}
+
+const game_over = "This game is over. Type again or new."
+
+fn Sitting.expect_crack(edit self, a: Int, b: Int) {
+  move = Move { small: min(a, b), large: max(a, b) }
+  if @is_over() {
+    @expect_line(game_over)
+  } else if model.moves(@nest).has(move) {
+    @expect_line(@news_of(move))
+    @play(move)
+    @expect_status()
+  } else if not @nest.has(a * b) {
+    @expect_line("{a} x {b} is {a * b}, and there's no {a * b} in the nest.")
+  } else if model.has_factors(a * b) {
+    @expect_line("Both factors have to be above one.")
+  } else {
+    @expect_line("{a * b} is prime, so it can't be cracked.")
+  }
+}
+
+fn Sitting.expect_deal(edit self, is_winnable: Bool) {
+  expect @next_line().starts_with(if is_winnable { "A new easy nest." } else { "A mystery nest." })
+  nest = model.eggs_shown(@screen.join("\n"))
+  expect not is_winnable or model.can_force_win(nest, edit @seen)
+  @begin(nest, 1)
+}
+
+fn Sitting.expect_undo(edit self) {
+  if @played.all(turn => @is_hen(turn.player)) {
+    return @expect_line("There's no crack of yours to take back.")
+  }
+
+  while @played.pop() is some(turn) {
+    if @is_hen(turn.player) { continue }
+    @nest = turn.nest
+    @player = turn.player
+    @expect_line("Took back {equation(turn.move)}.")
+    return @expect_status()
+  }
+}
+
+fn Sitting.expect_advice(edit self, is_hint: Bool) {
+  if @is_over() { return @expect_line(game_over) }
+  winning = model.winning_moves(@nest, edit @seen)
+  advice = @next_line()
+  if winning.is_empty() {
+    expect advice.contains(if is_hint { "No crack wins" } else { "Whatever you crack" })
+  } else {
+    expect winning.any(
+      move => advice.contains(
+        if is_hint { "a winning way to crack {move.egg()}." } else { "Crack {equation(move)}." }
+      )
+    )
+  }
+}
+
+fn Sitting.expect_review(edit self) {
+  if @played.is_empty() { @expect_line("No egg has been cracked yet.") }
+  for at, turn in copy @played {
+    winning = model.winning_moves(turn.nest, edit @seen)
+    remarks: List<Text> = if winning.is_empty() {
+      ["no crack would have won"]
+    } else if winning.has(turn.move) {
+      ["a winning crack"]
+    } else {
+      winning.map(move => "missed a win, as {equation(move)} wins")
+    }
+
+    @expect_line("{at + 1}. {model.shown(turn.nest)}")
+    _ = @expect_one_of(
+      remarks.map(remark => "   {@name(turn.player)} cracked {equation(turn.move)}: {remark}")
+    )
+  }
+}
+
+fn Sitting.expect_handicap(edit self, number: Int?) {
+  nest = copy if @is_over() { @start } else { @nest }
+  helped: Player = if @opponent == "friend" { @player } else { 1 }
+  offers = model.handicaps(nest, edit @seen)
+  if number is some(taken) {
+    offer = offers.get(taken - 1) else return @expect_line(Mistake.handicap.advice)
+    @expect_line(offer.wording)
+    @begin(offer.nest, if offer.goes_second { 3 - helped } else { helped })
+    expect model.can_force_win(@nest, edit @seen) == (@player == helped)
+  } else if offers.is_empty() {
+    @expect_line("This nest is winnable, and no handicap here makes it easier.")
+  } else {
+    name = if @opponent == "friend" { @name(helped) } else { "you" }
+    @expect_line("Ways to give {name} a better chance with {model.shown(nest)}")
+    for at, offer in offers { @expect_line("  {at + 1}. {offer.wording}") }
+    expect @next_line().starts_with("To start a game with one")
+  }
+}
+
+table greeting(opponent: Str) -> Str {
+  "sleepy"  => "is sleepy"
+  "clever"  => "is clever"
+  "perfect" => "plays perfectly"
+  else      => "Two players"
+}
+
+fn Sitting.expect_answer(edit self, line: Str) {
+  match line.words().list() {
+    [a, "x", b] => @expect_crack(number(a), number(b))
+    ["nest", a, b] => if model.moves([number(a), number(b)]).is_empty() {
+      expect @next_line().starts_with("Primes can't be cracked")
+    } else {
+      @begin([number(a), number(b)], 1)
+    }
+    ["new"] => @expect_deal(is_winnable: true)
+    ["mystery"] => @expect_deal(is_winnable: false)
+    ["again"] => @begin(@start, 1)
+    ["opponent", name] => {
+      @opponent = name
+      expect @next_line().contains(greeting(name))
+      @begin(@start, 1)
+    }
+    ["second"] if @played.is_empty() => @begin(@start, 3 - @player)
+    ["second"] => expect @next_line().starts_with("It's too late")
+    ["undo"] => @expect_undo()
+    ["look"] => @expect_status()
+    ["hint"] => @expect_advice(is_hint: true)
+    ["why"] => @expect_advice(is_hint: false)
+    ["review"] => @expect_review()
+    ["handicap"] => @expect_handicap(none)
+    ["handicap", taken] => @expect_handicap(number(taken))
+    ["tree", "12"] => expect @next_line().starts_with("(12) worth 2")
+    ["rules"] => expect @next_line().starts_with("Take turns")
+    ["help"] => expect @next_line().starts_with("Play\n")
+    else => panic("the model knows every line that's typed")
+  }
+
+  expect @screen == []
+}
+
+fn number(word: Str) -> Int { word.to_int() else panic("it's a number") }
+
+// Legal cracks are typed often enough that many games are played to the end.
+fn Sitting.random_line(self, edit rng: Rng) -> Text {
+  if rng.chance(0.4) and rng.choice(model.moves(@nest)) is some(move) {
+    return if rng.chance(0.5) {
+      "{move.small} x {move.large}"
+    } else {
+      "{move.large} x {move.small}"
+    }
+  }
+
+  lines: List<Text> = [
+    "{rng.between(-1, 6)} x {rng.between(-1, 6)}",
+    "1 x {@nest[rng.below(@nest.size)]}",
+    "nest {rng.between(2, 30)} {rng.between(2, 30)}",
+    "opponent {Opponent.all[rng.below(4)].name}",
+    "handicap {rng.between(0, 6)}",
+    "tree 12",
+  ]
+    + "new mystery again second undo look hint why review handicap rules help".words()
+      .map(word => copy word)
+  lines[rng.below(lines.size)]
+}
+
+fn printed_since(start: Int) -> List<Text> { Console.print.calls[start..].map(call => call.args.t) }
+
+test "a long sitting prints what the model says" (opponent: Opponent, seed: u32) {
+  var session = Session.start(opponent, :easy, seed), rng = random.new(seed)
+  var sitting = Sitting { opponent: opponent.name, screen: printed_since(0) }
+  expect sitting.next_line().contains(greeting(opponent.name))
+  sitting.expect_answer("new")
+
+  for _ in 0..150 {
+    line = sitting.random_line(edit rng)
+    start = Console.print.calls.size
+    session.obey(command.parse(line))
+    sitting.screen = printed_since(start)
+    sitting.expect_answer(line)
+  }
+}
