@@ -1,3 +1,5 @@
+import ./model
+
 test "a worth is paid in powers of two" {
   expect [0, 1, 3, 6].map(value => tokens(Worth(value))) == ["no tokens", "[1]", "[2][1]", "[4][2]"]
 }
@@ -32,4 +34,47 @@ test "a loss is explained" {
     Whatever you crack will leave a token over, and a perfect player will pair
     them up again each turn, and so crack last.
     """
+}
+
+// Pays a worth in the largest tokens that fit.
+fn paid(value: Int) -> Text {
+  var text = "", owed = value
+  for token in [8, 4, 2, 1] {
+    if owed >= token {
+      text.add("[{token}]")
+      owed -= token
+    }
+  }
+
+  if value == 0 { "no tokens" } else { text }
+}
+
+test "every worth up to 15 is paid in full" {
+  for value in 0..16 { expect tokens(Worth(value)) == paid(value) }
+}
+
+test "every number in an explanation is true, for two eggs up to 40 and some larger ones" {
+  var worths = Worths.new()
+  for a in 2..=40 {
+    for b in List.filled_by(39, at => at + 2) + [144, 300] {
+      text = explain([a, Egg(b)], edit worths)
+      for egg in [a, b] {
+        value = model.worth(egg)
+        expect text.contains("({egg}) is worth {value}: {paid(value)}\n") == model.has_factors(egg)
+      }
+
+      total = model.worth(a) ^ model.worth(b)
+      expect text.contains("which leaves {paid(total)}.")
+      expect text.contains("Whatever you crack") == (total == 0)
+      expect total == 0 or model.moves([a, b]).any(move => recommends(text, move, total))
+    }
+  }
+}
+
+fn recommends(text: Str, move: model.Move, total: Int) -> Bool {
+  (small, large) = (move.small + 1, move.large + 1)
+  text.contains("Crack {move.egg()} = {move.small} x {move.large}. Its chicks {small} and {large} ")
+    and text.contains("are worth {model.worth(small)} and {model.worth(large)}.")
+    and text.contains("swaps {paid(model.worth(move.egg()))} for {paid(move.left())},")
+    and (total ^ model.worth(move.egg()) ^ move.left()) == 0
 }

@@ -125,3 +125,14 @@ pub fn eggs_shown(printed: Str) -> List<Int> {
   line = printed.lines().first_where(line => line.contains("Nest:")) else panic("a nest is shown")
   line.words().filter_map(word => word.strip_prefix("(")?.trim_suffix(")").to_int())
 }
+
+// An egg's Sprague-Grundy value, by the textbook's definition.
+pub fn worth(egg: Int) -> Int {
+  left = moves([egg]).map(move => move.left())
+  var missing = 0
+  while left.has(missing) { missing += 1 }
+
+  missing
+}
+
+pub fn Move.left(self) -> Int { worth(@small + 1) ^ worth(@large + 1) }

@@ -1,3 +1,5 @@
+import ./model
+
 fn drawn(egg: Egg, depth: Depth) -> Text {
   var worths = Worths.new()
   draw(egg, depth, edit worths)
@@ -29,4 +31,46 @@ test "a tree that's cut short says how to see more" {
 test "an egg isn't drawn twice" {
   expect drawn(15, 9).count("2 x 2 hatches") == 1
   expect drawn(15, 9).contains("(4) worth 1, as above")
+}
+
+// The eggs and cracks that a tree shows, wherever they are in it.
+fn facts(tree: Str) -> Set<Text> {
+  var found = Set<Text>()
+  for line in tree.lines() {
+    if line.cut_text("─ ") is (_, some(fact)) {
+      found.add(fact.trim_suffix(", as above").trim_suffix(" ..."))
+    }
+  }
+
+  found
+}
+
+fn add_true_facts(egg: Int, depth: Int, edit found: Set<Text>) {
+  for move in model.moves([egg]) {
+    chicks = [move.small + 1, move.large + 1]
+    found.add(
+      "{move.small} x {move.large} hatches {chicks[0]} and {chicks[1]}, leaving {move.left()}"
+    )
+    for chick in chicks.filter(chick => model.has_factors(chick)) {
+      found.add("({chick}) worth {model.worth(chick)}")
+      if depth > 1 { add_true_facts(chick, depth - 1, edit found) }
+    }
+  }
+}
+
+test "a tree shows all that hatches down to its depth, and only the truth" {
+  depth = each(1, 2, 3, 4)
+  for egg in 4..=150 {
+    if not model.has_factors(egg) { continue }
+    tree = drawn(egg, depth)
+    var expected = Set<Text>()
+    add_true_facts(egg, depth, edit expected)
+    expect facts(tree) == expected
+
+    var left = model.moves([egg]).map(move => move.left()).sorted()
+    left.dedup()
+    expect tree.starts_with("({egg}) worth {model.worth(egg)}\n")
+    expect tree.contains("The cracks of {egg} leave {left.map(value => "{value}").join(", ")}.")
+    expect tree.contains("the first number missing is {model.worth(egg)},")
+  }
 }
