@@ -22,6 +22,8 @@ test "a crack has exactly two whole factors" {
 test "commands and their words" {
   expect parse("") == :look
   expect parse("NEW hard") == :new(:hard)
+  expect parse(each("quit", "exit", "q")) == :quit
+  expect parse(each("help", "?")) == :help
   expect parse("mystery") == :mystery(none)
   expect parse("nest 12, 30 7") == :nest([12, 30, 7])
   expect parse("opponent friend") == :opponent(:friend)

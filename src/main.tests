@@ -92,6 +92,13 @@ test "the Hen that's asked for is the one that plays" with scenarios {
   })
 }
 
+test "the first nest is easy unless a level is given" with scenarios {
+  (options, egg_count) = each(("", 2), ("--level medium", 3), ("--level hard", 4))
+  with_game(() => {
+    expect model.eggs_shown(run_command(options).stdout).size == egg_count
+  })
+}
+
 test "new and mystery keep the last level" with scenarios {
   (level, egg_count) = each(("easy", 2), ("medium", 3), ("hard", 4))
   asked = each("new", "mystery")
@@ -126,6 +133,8 @@ test "the coach advises while there's a game to play" with scenarios {
     expect answer(["nest 4 12", "hint"]).contains("crack 12.")
     expect answer(["nest 4 12", "why"]).contains("Crack 12 = 3 x 4.")
     expect answer(["tree 12"]).starts_with("(12) worth 2\n")
+    expect answer(["tree 144"]).ends_with("type tree 144 3.")
+    expect answer(["tree 144 1"]).ends_with("type tree 144 2.")
     expect answer(["nest 4", "2 x 2", "hint"]).starts_with("This game is over.")
     expect answer(["nest 4", "2 x 2", "why"]).starts_with("This game is over.")
   })
@@ -208,6 +217,7 @@ test "between friends, going second gives either player the winning side" with s
 test "a huge egg comes with a warning" with scenarios {
   with_game(() => {
     expect answer(["nest 10000000000000"]).starts_with("That's a huge egg")
+    expect answer(["tree 10000000000000 1"]).starts_with("That's a huge egg")
     expect answer(["nest 9999999999999"]).starts_with("  Nest:")
   })
 }
@@ -218,6 +228,24 @@ test "each line is answered as it arrives, until quit" with scenarios {
     expect becomes_true(1s, () => game.stdout().ends_with("Your turn.\n"))
     game.type_text("quit\nlook\n")
     expect game.wait_for_exit(1s) == 0 and game.stdout().ends_with("Goodbye!\n")
+  })
+}
+
+test "a mistyped line is explained, and the next one is read" with scenarios {
+  with_game(() => {
+    expect answer(["dance"]) == "I don't know that one. Type a crack, like 3 x 4, or help."
+    expect answer(["nest 12", "3 x", "2 x 6"]).starts_with("You cracked 12 = 2 x 6")
+  })
+}
+
+test "a seed repeats a sitting, and without one each sitting is new" with scenarios {
+  seed = each(0, -5, Int.max_value(), Int.min_value())
+  input = "new hard\nsecond\n".repeat(5)
+  with_game(() => {
+    first = run_command("--seed {seed}", input: input)
+    expect first.exit_code == 0 and run_command("--seed {seed}", input: input) == first
+    expect run_command("--seed 2", input: input) != first
+    expect run_command("", input: input) != run_command("", input: input)
   })
 }
 
