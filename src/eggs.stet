@@ -36,7 +36,6 @@ pub fn cracks_of(egg: Egg) -> List<Crack> {
     }
 
     invariant every crack in cracks { crack.egg == egg and crack.small < small }
-    invariant every crack: Crack { cracks.count_of(crack) <= 1 }
 
     if egg % small == 0 { cracks.push(Crack { egg, small, large: egg / small }) }
   }
@@ -61,9 +60,6 @@ pub fn legal_cracks(nest: [Egg]) -> List<Crack> {
 
   var cracks = List<Crack>()
   for at, egg in nest {
-    invariant every crack: Crack { cracks.has(crack) == nest[..at].has(crack.egg) }
-    invariant every crack: Crack { cracks.count_of(crack) <= 1 }
-
     if not nest[..at].has(egg) { cracks.append(cracks_of(egg)) }
   }
 

@@ -30,6 +30,7 @@ fn play(options: Options) {
 
   var input = io.stdin()
   while input.read_line() is some(line) {
+    // So what each command keeps true is true for the whole sitting.
     invariant sitting.is_in_order()
 
     order = command.parse(line.utf8_lossy()) catch mistake {
