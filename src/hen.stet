@@ -34,6 +34,10 @@ pub fn choose(nest: [Egg], strength: Strength, edit worths: Worths, edit rng: Rn
     result is some(crack) and eggs.is_winning(nest, crack)
   }
 
+  claim if strength is :sleepy or (strength is :clever and not is_in_sight) {
+    Worths.winning_cracks never called
+  }
+
   legal = eggs.legal_cracks(nest)
   if looks_ahead(strength, legal) {
     if rng.choice(worths.winning_cracks(nest)) is some(crack) { return crack }
