@@ -16,8 +16,11 @@
 2. A crack replaces one egg with its two factors, each grown by one, and leaves the rest alone.
 3. Players take turns, every game ends, and the last player to crack an egg wins.
 4. At full strength, the computer never lets a winning position slip.
-5. A nest that's advertised as winnable, dealt or as a handicap, has a winning first move.
+5. A nest that's advertised as winnable, dealt or as a handicap, has a winning first move. A
+   handicap makes the change that it describes, and the player that it's for can win.
 6. The coach tells the truth: a hint wins, and a missed win is reported just when one was missed.
+7. The crack that a player typed is the one that's played. A foul or a question to the coach leaves
+   the game as it was.
 
 ## Other rules that a player would notice
 - A dealt nest has different eggs, each a product from the times tables: two eggs from the tables up
@@ -27,6 +30,8 @@
 - The sleepy Hen cracks at random. The clever Hen does too, until no egg that can be cracked is
   above 20, and then plays perfectly. Any Hen who can't win cracks at random.
 - A foul or a mistyped line is explained, and costs no turn.
+- The count of missed wins at the end of a game leaves out the Hen's. Between friends it's both
+  players' together.
 - A nest of only primes is refused, since nobody would crack last.
 - `second` works only before the first crack. `again` and `opponent` restart the nest with the
   student, or Player 1, to move.

@@ -47,21 +47,50 @@ An egg can be any whole number from 2 that fits in 63 bits. One of 12 digits tak
 to work out, one of 15 takes seconds, and one of 19 can take far longer than a minute.
 
 ## What's proved
-These hold for every nest. "Can win" means what the rules say, against any replies, and worths are
-proved to tell exactly that.
+These hold for every nest, and after any order of commands. "Can win" means what the rules say,
+against any replies, and worths are proved to tell exactly that. The proofs start once a line has
+been read as a command, and stop at the state of the game, short of what's printed.
+
+**Cracks**
 - A crack is accepted just when its two factors are above one and their product is an egg in the
   nest (the one you named, if you named one). The Hen's cracks follow the same rule.
-- A crack replaces that egg with its two factors, each grown by one, and changes no other egg.
+- An accepted crack is played with the factors that you gave, for the player whose turn it was. It
+  replaces that egg with its two factors, each grown by one, and changes no other egg.
+- A foul or a question to the coach leaves the game, the opponent and the level as they were.
 - Players take turns, no game can go on forever, and the winner is the one who cracked last.
-- When the perfect Hen can win, her crack leaves you unable to.
-- A nest that's dealt as winnable has a winning first crack, and it's your turn. Nests are drawn at
-  random until one passes that check, and that one turns up is only tested.
+
+**The Hen**
+- She makes one crack whenever it's her turn and there's one to make, and never plays for a friend.
+- The opponent changes only when you ask, and to the one that you asked for.
+- When the perfect Hen can win, her crack leaves you unable to. The same goes for the clever Hen
+  once no egg that can be cracked is above 20. Until then she doesn't look for the winning cracks,
+  and the sleepy Hen never does.
+
+**Starting a game**
+- `new` and `mystery` deal at the level that you name, or else the last one, and it's your turn. The
+  nest has that level's number of eggs, all different and all from its times tables.
+- A nest that's dealt as winnable has a winning first crack, and at most half of its first cracks
+  win. That's checked on every deal: nests are drawn at random until one passes.
+- `nest`, `again`, `opponent` and `second` start the right nest with the right player. A nest of
+  only primes, or a `second` after the first crack, changes nothing.
+- `undo` goes back to just before the last crack that a person made, with that person to move.
+
+**The coach**
 - The coach finds a winning crack whenever there is one. It judges a crack a missed win just when a
-  win was there and the crack lost it, and the better crack that it picks does win.
-- Each handicap's nest is a win for whoever goes first, or for "go second", whoever goes second.
+  win was there and the crack lost it, and the better crack that it picks does win. Its count of
+  missed wins has each one that a person missed, and none of the Hen's.
+- A handicap makes just the change that its description names, and its counts of first cracks and
+  of winning ones are right. A lost nest is always offered one.
+- Once a handicap's game starts, the player that it's for can win, against the Hen or a friend.
 
 ## What's only tested
-Reading what you type, and all that's printed: the wording of hints and reviews, the tokens and the
-trees. Also the weaker Hens, the balance of mystery nests, how many first cracks win in a dealt nest
-or a handicap, and seating the right player after a handicap or an undo. The tests compare with a
-plain search of the whole game, and test/duel.py plays 60 games against the built program.
+- Reading the options and what you type, and that a mistyped line costs no turn.
+- What's printed: the nest, whose turn it is, who won, why a crack was a foul, and the words and
+  numbers in hints, reviews, handicaps, tokens and trees.
+- Which handicaps are listed, and that `handicap 2` takes the one that was shown as 2.
+- All that rests on chance: that a deal turns up at all, that mystery nests are balanced, that a Hen
+  picks among all the cracks that she may, and that a seed repeats a sitting.
+- That the game doesn't crash. Overflow and indexes that aren't proved safe are checked as it runs.
+
+The tests compare with a plain search of the whole game. src/session.tests plays long random
+sittings against a model, line by line, and test/duel.py plays 60 games against the built program.
