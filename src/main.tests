@@ -197,6 +197,13 @@ test "after a game, a handicap is for a rematch" with scenarios {
   })
 }
 
+test "a finished nest isn't called winnable" with scenarios {
+  with_game(() => {
+    expect answer(["nest 4", "2 x 2", "handicap"])
+      == "No handicap makes this winnable nest easier: (4)"
+  })
+}
+
 test "between friends, going second gives either player the winning side" with scenarios {
   with_game(() => {
     expect answer(["nest 6", "handicap 4"], "--opponent friend") == """
