@@ -123,6 +123,10 @@ pub fn shown(nest: [Int]) -> Text {
 // The eggs that can be cracked, in the first nest that the text shows.
 pub fn eggs_shown(printed: Str) -> List<Int> {
   line = printed.lines().first_where(line => line.contains("Nest:")) else panic("a nest is shown")
+  eggs_in(line)
+}
+
+pub fn eggs_in(line: Str) -> List<Int> {
   line.words().filter_map(word => word.strip_prefix("(")?.trim_suffix(")").to_int())
 }
 

@@ -248,6 +248,16 @@ fn Sitting.random_line(self, edit rng: Rng) -> Text {
   lines[rng.below(lines.size)]
 }
 
+// Whatever the words, a line that says "winnable" is taken to be about the eggs that it shows, or
+// else about the nest in play.
+fn Sitting.expect_honest_adverts(edit self, printed: [Text]) {
+  for line in printed.filter(line => line.contains("winnable")) {
+    named = model.eggs_in(line)
+    advertised = copy if named.is_empty() { @nest } else { named }
+    expect model.can_force_win(advertised, edit @seen)
+  }
+}
+
 fn printed_since(start: Int) -> List<Text> { Console.print.calls[start..].map(call => call.args.t) }
 
 test "a long sitting prints what the model says" (opponent: Opponent, seed: u32) {
@@ -262,5 +272,6 @@ test "a long sitting prints what the model says" (opponent: Opponent, seed: u32)
     session.obey(command.parse(line))
     sitting.screen = printed_since(start)
     sitting.expect_answer(line)
+    sitting.expect_honest_adverts(printed_since(start))
   }
 }
