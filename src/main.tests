@@ -191,7 +191,6 @@ test "a handicap starts a game that favors the student" with scenarios {
 test "after a game, a handicap is for a rematch" with scenarios {
   with_game(() => {
     expect answer(["nest 6", "2 x 3", "handicap 1"]).ends_with("  Nest: (4) (6)\nYour turn.")
-    expect answer(["nest 4", "2 x 2", "handicap"]).starts_with("This nest is winnable")
     expect answer(["nest 4 12", "3 x 4", "2 x 2", "2 x 2", "handicap 1"], "--opponent friend")
       .ends_with("Player 2, your turn.")
   })

@@ -305,7 +305,7 @@ fn Session.list_handicaps(edit self) {
   nest = @nest_to_tilt()
   offers = handicap.offers(nest, edit @worths)
   if offers.is_empty() {
-    return Console.print("This nest is winnable, and no handicap here makes it easier.")
+    return Console.print("No handicap makes this winnable nest easier: {wording.nest(nest)}")
   }
 
   helped = if @opponent is :friend { @name(@seat_to_help()) } else { "you" }

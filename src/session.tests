@@ -173,7 +173,7 @@ fn Sitting.expect_handicap(edit self, number: Int?) {
     @begin(offer.nest, if offer.goes_second { 3 - helped } else { helped })
     expect model.can_force_win(@nest, edit @seen) == (@player == helped)
   } else if offers.is_empty() {
-    @expect_line("This nest is winnable, and no handicap here makes it easier.")
+    @expect_line("No handicap makes this winnable nest easier: {model.shown(nest)}")
   } else {
     name = if @opponent == "friend" { @name(helped) } else { "you" }
     @expect_line("Ways to give {name} a better chance with {model.shown(nest)}")
