@@ -33,6 +33,10 @@ test "an egg isn't drawn twice" {
   expect drawn(15, 9).contains("(4) worth 1, as above")
 }
 
+test "nor is one that turns up again nearer the root" {
+  expect drawn(18, 4).count("2 x 2 hatches") == 1
+}
+
 // The eggs and cracks that a tree shows, wherever they are in it.
 fn facts(tree: Str) -> Set<Text> {
   var found = Set<Text>()
