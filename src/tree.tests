@@ -78,3 +78,13 @@ test "a tree shows all that hatches down to its depth, and only the truth" {
     expect tree.contains("the first number missing is {model.worth(egg)},")
   }
 }
+
+test "a tree with nothing left to open shows each crack once" {
+  depth = each(2, 3, 4, 5, 6, Int.max_value())
+  for egg in 4..=300 {
+    tree = drawn(egg, depth)
+    if tree.contains("...") { continue }
+    cracks = tree.lines().filter(line => line.contains(" hatches "))
+    expect cracks.size == facts(cracks.join("\n")).size
+  }
+}
