@@ -8,8 +8,13 @@ pub type Depth = Int where it >= 1
 // Two generations of a times-table egg fit on about a screen.
 pub const usual_depth: Depth = 2
 
-// An egg can hatch in many places, and `opened` has the depth to which each has been drawn.
-type Drawing { lines: List<Text> = [], opened: Map<Egg, Int> = Map(), is_cut_short: Bool = false }
+// An egg can hatch in many places, and is only drawn again where that would show more of it.
+type Drawing {
+  lines: List<Text> = [],
+  opened: Map<Egg, Int> = Map(),  // The depth to which each egg has been drawn.
+  finished: Set<Egg> = Set(),     // The eggs that have been drawn all the way down to primes.
+  is_cut_short: Bool = false,
+}
 
 pub fn draw(egg: Egg, depth: Depth, edit worths: Worths) -> Text {
   if eggs.is_prime(egg) {
@@ -36,6 +41,7 @@ fn branch(indent: Str, is_last: Bool) -> (Text, Text) {
 
 fn Drawing.add_cracks(edit self, egg: Egg, depth: Int, indent: Str, edit worths: Worths) {
   @opened[egg] = depth
+  var is_finished = true
   cracks = eggs.cracks_of(egg)
   for at, crack in cracks {
     (stem, below) = branch(indent, at == cracks.size - 1)
@@ -48,8 +54,11 @@ fn Drawing.add_cracks(edit self, egg: Egg, depth: Int, indent: Str, edit worths:
     chicks.dedup()
     for position, chick in chicks {
       @add_chick(chick, depth - 1, below, position == chicks.size - 1, edit worths)
+      if not @finished.has(chick) { is_finished = false }
     }
   }
+
+  if is_finished { @finished.add(egg) }
 }
 
 fn Drawing.add_chick(
@@ -62,7 +71,7 @@ fn Drawing.add_chick(
 ) {
   (stem, below) = branch(indent, is_last)
   line = stem + label(chick, edit worths)
-  if @opened.get(chick) is some(drawn) and drawn >= depth {
+  if @finished.has(chick) or (@opened.get(chick) is some(drawn) and drawn >= depth) {
     @lines.push("{line}, as above")
   } else if depth == 0 {
     @is_cut_short = true
