@@ -228,6 +228,13 @@ test "a huge egg comes with a warning" with scenarios {
   })
 }
 
+test "showing a huge egg doesn't wait for all its factors" with scenarios {
+  with_game(() => {
+    expect answer(["nest 9223372036854775807", "look"])
+      == "  Nest: (9223372036854775807)\nYour turn."
+  })
+}
+
 test "each line is answered as it arrives, until quit" with scenarios {
   with_game(() => {
     game = start_command("")
