@@ -235,6 +235,30 @@ test "showing a huge egg doesn't wait for all its factors" with scenarios {
   })
 }
 
+type SmallFactor = Int where 2 <= it <= 1000
+
+test "an egg with a small factor holds up nothing that needs no thought" (
+  factor: SmallFactor,
+  offset: u32,
+) {
+  egg = factor * (Int.max_value() / factor - offset)
+  var sitting = Session.start(:friend, :easy, 1)
+  for line in [
+    "nest {egg} 6",
+    "1 x {egg}",
+    "second",
+    "2 x 3",
+    "undo",
+    "again",
+    "opponent perfect",
+  ] {
+    sitting.obey(command.parse(line))
+  }
+
+  expect Console.print.calls.last_items(2).map(call => call.args.t)
+    == ["  Nest: (6) ({egg})", "Your turn."]
+}
+
 test "each line is answered as it arrives, until quit" with scenarios {
   with_game(() => {
     game = start_command("")
