@@ -43,10 +43,22 @@ pub fn cracks_of(egg: Egg) -> List<Crack> {
   cracks
 }
 
+// Stops at the first factor, since listing all those of a huge egg takes seconds.
 pub fn is_prime(egg: Egg) -> Bool {
   claim result == not any crack: Crack { crack.egg == egg }
 
-  cracks_of(egg).is_empty()
+  for small in 2..egg.isqrt() + 1 {
+    invariant every crack: Crack {
+      if crack.egg == egg { crack.small >= small }
+    }
+
+    if egg % small == 0 {
+      prove Crack.of(egg, small, egg / small) is not none
+      return false
+    }
+  }
+
+  true
 }
 
 pub spec fn can_crack(nest: [Egg]) -> Bool {

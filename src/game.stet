@@ -70,7 +70,7 @@ pub fn Game.winner(self) -> Seat? {
   claim (result is none) == any crack: Crack { @nest.has(crack.egg) }
   claim if result is some(seat) and @turns.last() is some(last) { seat == last.seat }
 
-  if eggs.legal_cracks(@nest).first() is none { @to_move.other() } else { none }
+  if @nest.all(egg => eggs.is_prime(egg)) { @to_move.other() } else { none }
 }
 
 // What a player asks to crack. They needn't name the egg, since the factors say which it is.
