@@ -49,3 +49,8 @@ test "the offers and their odds are the model's, for every two eggs up to 30" {
     }
   }
 }
+
+// The count comes from a separate solver.
+test "a nest of a thousand eggs gets its offers without a long wait" {
+  expect described(List.filled_by(1000, at => Egg(at + 2))).size == 398
+}
