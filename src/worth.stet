@@ -91,6 +91,7 @@ pub fn Worths.winning_cracks(edit self, nest: [Egg]) -> List<Crack> {
   claim result.size == eggs.legal_cracks(nest).count(crack => eggs.is_winning(nest, crack))
   claim result.is_empty() == not eggs.can_win(nest)
 
+  total = @of_nest(nest)
   legal = eggs.legal_cracks(nest)
   var winning = List<Crack>()
   for at, crack in legal {
@@ -100,7 +101,9 @@ pub fn Worths.winning_cracks(edit self, nest: [Egg]) -> List<Crack> {
 
     invariant winning.size == legal[..at].count(done => eggs.is_winning(nest, done))
 
-    if not @can_win(eggs.hatch(nest, crack)) { winning.push(crack) }
+    // A crack only swaps one egg's worth for its chicks', so the rest needn't be added up again.
+    proof winning_crack_cancels(nest, crack)
+    if (total ^ @of_egg(crack.egg) ^ @left_by(crack)) == 0 { winning.push(crack) }
   }
 
   winning

@@ -127,3 +127,12 @@ proof fn worth_tells_who_wins(nest: [Egg]) {
 
   if nest_worth(nest) != 0 { can_be_balanced(nest) }
 }
+
+proof fn winning_crack_cancels(nest: [Egg], crack: Crack) {
+  require nest.has(crack.egg)
+  claim eggs.is_winning(nest, crack)
+    == ((nest_worth(nest) ^ worth(crack.egg) ^ left_by(crack)) == 0)
+
+  worth_after_crack(nest, crack)
+  worth_tells_who_wins(eggs.hatched(nest, crack))
+}
