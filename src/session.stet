@@ -238,6 +238,8 @@ fn Session.carry_on(edit self) {
     @game.to_move is :one and not eggs.can_win(@game.nest)
   }
 
+  claim before hen.choose(_, strength, _, _) { (old @opponent).strength == strength }
+
   if @game.to_move is :two and @opponent.strength is some(strength) {
     if hen.choose(@game.nest, strength, edit @worths, edit @rng) is some(crack) {
       @show_nest()

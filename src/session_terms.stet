@@ -7,12 +7,24 @@ pub spec fn Session.is_in_order(self) -> Bool {
   // Nobody wins without a crack, and a person is never asked to crack for the Hen.
   eggs.can_crack(@game.first_nest())
     and not (is_hens(@game.to_move, @opponent) and eggs.can_crack(@game.nest))
-    and (@opponent is not :perfect
-      or every turn in @game.turns { turn.seat is :one or not is_slip(turn) })
+    and every turn in @game.turns { turn.seat is :one or is_up_to_strength(turn, @opponent) }
 }
 
 spec fn is_slip(turn: Turn) -> Bool {
   eggs.can_win(turn.nest) and not eggs.is_winning(turn.nest, turn.crack)
+}
+
+// The perfect Hen never slips, and nor does the clever one once the eggs to crack are small.
+spec fn is_up_to_strength(turn: Turn, opponent: Opponent) -> Bool {
+  is_in_sight = every crack: Crack {
+    if turn.nest.has(crack.egg) { crack.egg <= 20 }
+  }
+
+  if opponent is :perfect or (opponent is :clever and is_in_sight) {
+    not is_slip(turn)
+  } else {
+    true
+  }
 }
 
 spec fn is_question(command: Command) -> Bool {
@@ -36,7 +48,7 @@ spec fn Session.goes_on_from(self, turns: [Turn], nest: [Egg], to_move: Seat) ->
       and @game.turns == turns + [reply]
       and reply.seat is :two
       and reply.nest == nest
-      and (@opponent is not :perfect or not is_slip(reply))
+      and is_up_to_strength(reply, @opponent)
   } else {
     @game.turns == turns and @game.nest == nest and @game.to_move == to_move
   }
