@@ -24,6 +24,12 @@ spec fn is_from_tables(nest: [Egg], last_table: Int) -> Bool {
   }
 }
 
+// At most half of the first cracks win.
+pub spec fn is_no_free_win(nest: [Egg]) -> Bool {
+  legal = eggs.legal_cracks(nest)
+  2 * legal.count(crack => eggs.is_winning(nest, crack)) <= legal.size
+}
+
 // Every egg is a different product from the level's tables, so that a student can crack it, and
 // can't win just by copying the other player on a twin egg.
 fn random_nest(level: Level, edit rng: Rng) -> List<Egg> {
@@ -45,8 +51,7 @@ fn random_nest(level: Level, edit rng: Rng) -> List<Egg> {
 // Deals a nest that the first player can win, though at least half of the first cracks lose.
 pub fn winnable(level: Level, edit worths: Worths, edit rng: Rng) -> List<Egg> {
   claim any crack: Crack { eggs.is_winning(result, crack) }
-  claim 2 * eggs.legal_cracks(result).count(crack => eggs.is_winning(result, crack))
-    <= eggs.legal_cracks(result).size
+  claim is_no_free_win(result)
   claim suits(level, result)
 
   loop {

@@ -58,7 +58,9 @@ spec fn Session.has_deal(self) -> Bool {
   @game.turns.is_empty() and @game.to_move is :one and deal.suits(@level, @game.nest)
 }
 
-spec fn Session.has_winnable_deal(self) -> Bool { @has_deal() and @game.favors(:one) }
+spec fn Session.has_winnable_deal(self) -> Bool {
+  @has_deal() and @game.favors(:one) and deal.is_no_free_win(@game.nest)
+}
 
 // No one nest shows that a coin was tossed, so this says where the nest came from.
 spec fn Session.has_mystery_deal(self) -> Bool {
