@@ -20,8 +20,9 @@ fn main() -> u8 {
 }
 
 fn play(options: Options) {
-  // The game only acts on what the latest line said.
+  // The game only acts on what the latest line said, and ignores no command.
   claim before Session.obey(_, order) { last command.parse returned order }
+  claim after command.parse returned order { Session.obey(command: order) called }
 
   Console.print("CRACKING NUMBER EGGS\n{session.rules}")
   Console.print("Type a crack as its two factors, like 3 x 4, or type help.\n")

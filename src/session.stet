@@ -82,6 +82,9 @@ pub fn Session.obey(edit self, command: Command) {
   // A handicap is the one with that number, and the player that it's for can win it.
   claim if command is :take_handicap(number) { @answers_handicap(old self, number) }
 
+  // The coach is asked about the nest that's in play.
+  claim before coach.advice(nest, _) { command is not :hint | :why or nest == (old @game).nest }
+
   // Asking changes nothing, not even the nests and replies that a seed will bring.
   claim if is_question(command) { @is_unchanged(old self) }
 
