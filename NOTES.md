@@ -9,6 +9,17 @@
   chooses whether to go first.
 - **Do students play each other?** The spec says that students take turns, and also that the
   computer plays. Both are offered, and the computer at full strength is the default.
+- **May a number have commas?** Here a comma separates numbers, so `nest 12,30` works, but
+  `nest 2,048` gives the eggs 2 and 48, and `tree 2,048` is about 2. The alternative is to refuse a
+  comma before exactly three digits, which would refuse `nest 12,144` too.
+- **Should there be a largest egg?** Here any egg that fits in 63 bits is allowed, with a warning. A
+  hint for one of 19 digits takes minutes, and only Ctrl-C stops it, which ends the sitting. The
+  alternative is to refuse eggs above about 13 digits.
+- **Should `again` keep a handicap's first player?** Here the student, or Player 1, always starts.
+  So a rematch loses "Go second", and gives Player 1 a nest that was tilted for Player 2. The
+  alternative is to keep whoever started.
+- **Should friends' missed wins be counted apart?** Here the end of a game gives one total, and
+  `review` says whose each was. The alternative is a count for each player.
 
 ## Rules that must always hold
 1. Every crack uses two whole factors above one whose product is exactly the egg, and every such
@@ -40,5 +51,6 @@
   one egg, put in a 4, 12 or 30, or swap who starts, and are listed only if they raise the share of
   winning first cracks or turn a loss into a win. Taking one starts a new game. Between friends they
   help the player to move, or the loser.
+- A tree says "as above" for an egg that it has already drawn in full, or at least as deep.
 - An egg of 14 digits or more brings a warning that the answer may be slow.
 - The end of input quits, as `quit` does, with exit code 0. Nothing is saved.

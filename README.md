@@ -63,8 +63,7 @@ been read as a command, and stop at the state of the game, short of what's print
 - She makes one crack whenever it's her turn and there's one to make, and never plays for a friend.
 - The opponent changes only when you ask, and to the one that you asked for.
 - When the perfect Hen can win, her crack leaves you unable to. The same goes for the clever Hen
-  once no egg that can be cracked is above 20. Until then she doesn't look for the winning cracks,
-  and the sleepy Hen never does.
+  once no egg that can be cracked is above 20.
 
 **Starting a game**
 - `new` and `mystery` deal at the level that you name, or else the last one, and it's your turn. The
@@ -76,9 +75,9 @@ been read as a command, and stop at the state of the game, short of what's print
 - `undo` goes back to just before the last crack that a person made, with that person to move.
 
 **The coach**
-- The coach finds a winning crack whenever there is one. It judges a crack a missed win just when a
-  win was there and the crack lost it, and the better crack that it picks does win. Its count of
-  missed wins has each one that a person missed, and none of the Hen's.
+- The coach finds a winning crack in the nest that's in play whenever there is one. It judges a
+  crack a missed win just when a win was there and the crack lost it, and the better crack that it
+  picks does win. Its count of missed wins has each one that a person missed, and none of the Hen's.
 - A handicap makes just the change that its description names, and its counts of first cracks and
   of winning ones are right. A lost nest is always offered one.
 - Once a handicap's game starts, the player that it's for can win, against the Hen or a friend.
@@ -87,10 +86,15 @@ been read as a command, and stop at the state of the game, short of what's print
 - Reading the options and what you type, and that a mistyped line costs no turn.
 - What's printed: the nest, whose turn it is, who won, why a crack was a foul, and the words and
   numbers in hints, reviews, handicaps, tokens and trees.
-- Which handicaps are listed, and that `handicap 2` takes the one that was shown as 2.
+- Which handicaps are listed, and that `handicap 2` takes the one that's listed as 2 for the nest as
+  it stands.
+- That the sleepy Hen never looks ahead, and that the clever one doesn't while an egg that can be
+  cracked is above 20.
 - All that rests on chance: that a deal turns up at all, that mystery nests are balanced, that a Hen
   picks among all the cracks that she may, and that a seed repeats a sitting.
+- That a huge egg with a small factor is shown at once, and that a crowded nest is answered quickly.
 - That the game doesn't crash. Overflow and indexes that aren't proved safe are checked as it runs.
 
 The tests compare with a plain search of the whole game. src/session.tests plays long random
-sittings against a model, line by line, and test/duel.py plays 60 games against the built program.
+sittings against a model, line by line. test/duel.py plays 60 games against the built program, and
+test/crowd.py times it on a nest of 2,000 eggs.
