@@ -1,14 +1,6 @@
 # Notes
 
 ## Open questions about the spec
-- **What is a handicap variant?** Here it's a small change to the nest (an egg taken out, an egg
-  added, or the other player going first) that leaves the student with a win. A weaker computer is
-  a separate choice. The rules of cracking never change, so an egg's worth always means the same.
-- **What is a fair nest?** Here it's one that the first player can win, but not by every crack. A
-  mystery nest is fair in the other sense: a coin decides which player it favors, and the student
-  chooses whether to go first.
-- **Do students play each other?** The spec says that students take turns, and also that the
-  computer plays. Both are offered, and the computer at full strength is the default.
 - **May a number have commas?** Here a comma separates numbers, so `nest 12,30` works, but
   `nest 2,048` gives the eggs 2 and 48, and `tree 2,048` is about 2. The alternative is to refuse a
   comma before exactly three digits, which would refuse `nest 12,144` too.
@@ -18,8 +10,6 @@
 - **Should `again` keep a handicap's first player?** Here the student, or Player 1, always starts.
   So a rematch loses "Go second", and gives Player 1 a nest that was tilted for Player 2. The
   alternative is to keep whoever started.
-- **Should friends' missed wins be counted apart?** Here the end of a game gives one total, and
-  `review` says whose each was. The alternative is a count for each player.
 
 ## Rules that must always hold
 1. Every crack uses two whole factors above one whose product is exactly the egg, and every such
@@ -30,10 +20,18 @@
 5. A nest that's advertised as winnable, dealt or as a handicap, has a winning first move. A
    handicap makes the change that it describes, and the player that it's for can win.
 6. The coach tells the truth: a hint wins, and a missed win is reported just when one was missed.
+   Each friend's count is exactly the number of missed wins that `review` shows for that player.
 7. The crack that a player typed is the one that's played. A foul or a question to the coach leaves
    the game as it was.
 
 ## Other rules that a player would notice
+- A handicap is a small change to the nest (an egg taken out, an egg added, or the other player
+  going first) that leaves the student with a win. A weaker computer is a separate choice. The rules
+  of cracking never change, so an egg's worth always means the same.
+- A fair nest is one that the first player can win, but not by every crack. A mystery nest is fair
+  in the other sense: a coin decides which player it favors, and the student chooses whether to go
+  first.
+- A student plays the computer or a friend. The computer at full strength is the default.
 - A dealt nest has different eggs, each a product from the times tables: two eggs from the tables up
   to 5 when easy, three up to 9 when medium, and four up to 12 when hard. In a winnable one, at most
   half of the first cracks win. `new` and `mystery` keep the last level.
@@ -41,8 +39,9 @@
 - The sleepy Hen cracks at random. The clever Hen does too, until no egg that can be cracked is
   above 20, and then plays perfectly. Any Hen who can't win cracks at random.
 - A foul or a mistyped line is explained, and costs no turn.
-- The count of missed wins at the end of a game leaves out the Hen's. Between friends it's both
-  players' together.
+- The count of missed wins at the end of a game leaves out the Hen's. Between friends each
+  player's are counted apart, Player 1 first. A player who missed none is left out, and if nobody
+  missed any, there's no count.
 - A nest of only primes is refused, since nobody would crack last.
 - `second` works only before the first crack. `again` and `opponent` restart the nest with the
   student, or Player 1, to move.
