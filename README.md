@@ -77,7 +77,8 @@ been read as a command, and stop at the state of the game, short of what's print
 **The coach**
 - The coach finds a winning crack in the nest that's in play whenever there is one. It judges a
   crack a missed win just when a win was there and the crack lost it, and the better crack that it
-  picks does win. Its count of missed wins has each one that a person missed, and none of the Hen's.
+  picks does win. A player's count of missed wins has each one that they missed and nobody else's,
+  and the Hen's are never counted.
 - A handicap makes just the change that its description names, and its counts of first cracks and
   of winning ones are right. A lost nest is always offered one.
 - Once a handicap's game starts, the player that it's for can win, against the Hen or a friend.
@@ -85,7 +86,8 @@ been read as a command, and stop at the state of the game, short of what's print
 ## What's only tested
 - Reading the options and what you type, and that a mistyped line costs no turn.
 - What's printed: the nest, whose turn it is, who won, why a crack was a foul, and the words and
-  numbers in hints, reviews, handicaps, tokens and trees.
+  numbers in hints, reviews, handicaps, tokens and trees. That includes putting each friend's name
+  beside their own count of missed wins.
 - Which handicaps are listed, and that `handicap 2` takes the one that's listed as 2 for the nest as
   it stands.
 - That the sleepy Hen never looks ahead, and that the clever one doesn't while an egg that can be

@@ -1,4 +1,5 @@
 // These tests run the real main on a simulated machine.
+import random
 import server/scenarios { becomes_true, run_command, start_command }
 import ./model
 
@@ -13,6 +14,14 @@ fn answer(lines: [Str], options: Str = "") -> Text {
   after = run_command("--seed 1 {options}", input: lines.join("\n"))
   expect after.exit_code == 0 and after.stderr == "" and after.stdout.starts_with(before.stdout)
   after.stdout[before.stdout.size..].trim_end()
+}
+
+// What the game prints in answer to all of the lines.
+fn answers(lines: [Str], options: Str = "") -> Text {
+  greeting = run_command("--seed 1 {options}").stdout
+  game = run_command("--seed 1 {options}", input: lines.join("\n"))
+  expect game.exit_code == 0 and game.stderr == "" and game.stdout.starts_with(greeting)
+  game.stdout[greeting.size..].trim_end()
 }
 
 test "the right crack wins" with scenarios {
@@ -158,8 +167,79 @@ test "the end of a game counts every win that a person missed" with scenarios {
     expect answer(
       ["nest 12 12 4", "3 x 4", "2 x 2", "2 x 2", "3 x 4", "2 x 2"],
       "--opponent friend",
-    ).contains("The coach spotted 4 missed wins.")
+    ).contains("The coach spotted 2 missed wins by Player 1 and 2 by Player 2.")
   })
+}
+
+test "friends' missed wins are counted apart" with scenarios {
+  with_game(() => {
+    lines: List<Str> = ["nest 12 16 30", "2 x 6", "4 x 4", "2 x 15", "4 x 4"]
+    expect answers(lines, "--opponent friend") == """
+        Nest: (12) (16) (30)
+      Player 1, your turn.
+      Player 1 cracked 12 = 2 x 6, and out came 3 and 7.
+        Nest: (16) (30)   primes: 3 7
+      Player 2, your turn.
+      Player 2 cracked 16 = 4 x 4, and out came 5 and 5.
+        Nest: (30)   primes: 3 5 5 7
+      Player 1, your turn.
+      Player 1 cracked 30 = 2 x 15, and out came 3 and 16.
+        Nest: (16)   primes: 3 3 5 5 7
+      Player 2, your turn.
+      Player 2 cracked 16 = 4 x 4, and out came 5 and 5.
+        Nest: nothing to crack   primes: 3 3 5 5 5 5 7
+      Player 2 cracked the last egg and won!
+      The coach spotted 2 missed wins by Player 1 and 1 by Player 2. Type review to see.
+      Type again or new.
+      """
+  })
+}
+
+test "a friend who missed no win is left out" with scenarios {
+  with_game(() => {
+    lines: List<Str> = ["nest 12 12", "2 x 6", "3 x 4", "2 x 2", "nest 4", "2 x 2"]
+    expect answers(lines, "--opponent friend") == """
+        Nest: (12) (12)
+      Player 1, your turn.
+      Player 1 cracked 12 = 2 x 6, and out came 3 and 7.
+        Nest: (12)   primes: 3 7
+      Player 2, your turn.
+      Player 2 cracked 12 = 3 x 4, and out came 4 and 5.
+        Nest: (4)   primes: 3 5 7
+      Player 1, your turn.
+      Player 1 cracked 4 = 2 x 2, and out came 3 and 3.
+        Nest: nothing to crack   primes: 3 3 3 5 7
+      Player 1 cracked the last egg and won!
+      The coach spotted 1 missed win by Player 2. Type review to see.
+      Type again or new.
+        Nest: (4)
+      Player 1, your turn.
+      Player 1 cracked 4 = 2 x 2, and out came 3 and 3.
+        Nest: nothing to crack   primes: 3 3
+      Player 1 cracked the last egg and won!
+      Type again or new.
+      """
+  })
+}
+
+test "each friend's count is what review shows for them" (seed: u32) {
+  var rng = random.new(seed), sitting = Session.start(:friend, :easy, 1)
+  var nest = List.filled_by(4, _ => rng.between(2, 6) * rng.between(2, 6))
+  sitting.obey(command.parse("nest {nest.map(egg => "{egg}").join(" ")}"))
+  if rng.chance(0.5) { sitting.obey(:second) }
+  while rng.choice(model.moves(nest)) is some(move) {
+    sitting.obey(command.parse("{move.small} x {move.large}"))
+    nest = model.after(nest, move)
+  }
+
+  sitting.obey(:review)
+  printed = Console.print.calls.map(call => call.args.t)
+  summary = printed.first_where(line => line.starts_with("The coach spotted")) else ""
+  for player in ["Player 1", "Player 2"] {
+    part = summary.split_text(" and ").first_where(part => part.contains(player)) else "0"
+    expect part.words().filter_map(word => word.to_int()).first()
+      == printed.count(line => line.contains(player) and line.contains("missed a win"))
+  }
 }
 
 test "undo goes back to the last human crack" with scenarios {

@@ -275,24 +275,35 @@ fn Session.review(edit self) {
   }
 }
 
-fn Session.count_missed_wins(edit self) -> Int {
-  claim result == @game.turns.count(turn => is_missed_by_human(turn, @opponent))
+fn Session.count_missed_wins(edit self, seat: Seat) -> Int {
+  claim result == @game.turns.count(turn => is_missed_by(turn, seat))
 
   var missed = 0
   for at, turn in @game.turns {
     // The prover finds this by itself, but slowly.
-    invariant missed == @game.turns[..at].count(done => is_missed_by_human(done, @opponent))
+    invariant missed == @game.turns[..at].count(done => is_missed_by(done, seat))
 
-    if @is_human(turn.seat) and review.judge(turn, edit @worths) is :missed_win(_) { missed += 1 }
+    if turn.seat == seat and review.judge(turn, edit @worths) is :missed_win(_) { missed += 1 }
   }
 
   missed
 }
 
 fn Session.mention_missed_wins(edit self) {
-  missed = @count_missed_wins()
-  if missed > 0 {
-    Console.print("The coach spotted {missed.with_noun("missed win")}. Type review to see.")
+  // The Hen's are never counted.
+  claim before Session.count_missed_wins(_, seat) { not is_hens(seat, old @opponent) }
+
+  var counts = List<Text>()
+  for seat in Seat.all {
+    if not @is_human(seat) { continue }
+    missed = @count_missed_wins(seat)
+    if missed == 0 { continue }
+    count = if counts.is_empty() { missed.with_noun("missed win") } else { missed.with_commas() }
+    counts.push(if @opponent is :friend { "{count} by {@name(seat)}" } else { count })
+  }
+
+  if not counts.is_empty() {
+    Console.print("The coach spotted {counts.join(" and ")}. Type review to see.")
   }
 }
 

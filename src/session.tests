@@ -72,21 +72,39 @@ fn Sitting.expect_status(edit self) {
   }
 
   @expect_line("{@name(@played[@played.size - 1].player)} cracked the last egg and won!")
+  @expect_missed_wins()
+  @expect_line("Type again or new.")
+}
+
+fn Sitting.missed_by(edit self, player: Player) -> Int {
   var missed = 0
   for turn in copy @played {
     winning = model.winning_moves(turn.nest, edit @seen)
-    if not @is_hen(turn.player) and not winning.is_empty() and not winning.has(turn.move) {
+    if turn.player == player and not winning.is_empty() and not winning.has(turn.move) {
       missed += 1
     }
   }
 
-  if missed > 0 {
-    @expect_line(
-      "The coach spotted {missed} missed win{if missed > 1 { "s" } else { "" }}. Type review to see."
-    )
+  missed
+}
+
+fn missed_wins(count: Int) -> Text { "{count} missed win{if count > 1 { "s" } else { "" }}" }
+
+fn Sitting.expect_missed_wins(edit self) {
+  one = @missed_by(1)
+  two = if @is_hen(2) { 0 } else { @missed_by(2) }
+  if one == 0 and two == 0 { return }
+  spotted = if @is_hen(2) {
+    missed_wins(one)
+  } else if two == 0 {
+    "{missed_wins(one)} by Player 1"
+  } else if one == 0 {
+    "{missed_wins(two)} by Player 2"
+  } else {
+    "{missed_wins(one)} by Player 1 and {two} by Player 2"
   }
 
-  @expect_line("Type again or new.")
+  @expect_line("The coach spotted {spotted}. Type review to see.")
 }
 
 const game_over = "This game is over. Type again or new."

@@ -130,6 +130,4 @@ spec fn Session.starts(self, offer: Offer, helped: Seat) -> Bool {
   @goes_on_from([], offer.nest, starter) and @game.favors(helped)
 }
 
-spec fn is_missed_by_human(turn: Turn, opponent: Opponent) -> Bool {
-  not is_hens(turn.seat, opponent) and is_slip(turn)
-}
+spec fn is_missed_by(turn: Turn, seat: Seat) -> Bool { turn.seat == seat and is_slip(turn) }
