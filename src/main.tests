@@ -300,6 +300,76 @@ test "between friends, going second gives either player the winning side" with s
   })
 }
 
+test "a rematch against the Hen keeps its handicap" with scenarios {
+  with_game(() => {
+    lines: List<Str> = [
+      "nest 6 6", "handicap 4", "again", "nest 7", "again", "nest 6 6", "second", "again",
+    ]
+    expect answers(lines) == """
+        Nest: (6) (6)
+      Your turn.
+      Go second: every first crack has a winning reply.
+        Nest: (6) (6)
+      The Hen cracked 6 = 2 x 3, and out came 3 and 4.
+        Nest: (4) (6)   primes: 3
+      Your turn.
+        Nest: (6) (6)
+      The Hen cracked 6 = 2 x 3, and out came 3 and 4.
+        Nest: (4) (6)   primes: 3
+      Your turn.
+      Primes can't be cracked, so a nest needs some other egg too.
+        Nest: (6) (6)
+      The Hen cracked 6 = 2 x 3, and out came 3 and 4.
+        Nest: (4) (6)   primes: 3
+      Your turn.
+        Nest: (6) (6)
+      Your turn.
+        Nest: (6) (6)
+      The Hen cracked 6 = 2 x 3, and out came 3 and 4.
+        Nest: (4) (6)   primes: 3
+      Your turn.
+        Nest: (6) (6)
+      Your turn.
+      """
+  })
+}
+
+test "a rematch between friends keeps its handicap" with scenarios {
+  with_game(() => {
+    lines: List<Str> = [
+      "nest 9 15", "3 x 5", "handicap 1", "again", "second", "3 x 3", "undo", "again",
+      "opponent friend", "again",
+    ]
+    expect answers(lines, "--opponent friend") == """
+        Nest: (9) (15)
+      Player 1, your turn.
+      Player 1 cracked 15 = 3 x 5, and out came 4 and 6.
+        Nest: (4) (6) (9)
+      Player 2, your turn.
+      Take out (4): 2 of 2 first cracks will win.
+        Nest: (6) (9)
+      Player 2, your turn.
+        Nest: (6) (9)
+      Player 2, your turn.
+        Nest: (6) (9)
+      Player 1, your turn.
+      Player 1 cracked 9 = 3 x 3, and out came 4 and 4.
+        Nest: (4) (4) (6)
+      Player 2, your turn.
+      Took back 9 = 3 x 3.
+        Nest: (6) (9)
+      Player 1, your turn.
+        Nest: (6) (9)
+      Player 2, your turn.
+      Two players share the keyboard.
+        Nest: (6) (9)
+      Player 1, your turn.
+        Nest: (6) (9)
+      Player 1, your turn.
+      """
+  })
+}
+
 test "a huge egg comes with a warning" with scenarios {
   with_game(() => {
     expect answer(["nest 10000000000000"]).starts_with("That's a huge egg")
