@@ -5,6 +5,7 @@ import ./model { Move }
 
 type Player = Int where 1 <= it <= 2
 data Played { player: Player, nest: List<Int>, move: Move }
+data Tilt { helped: Player, starter: Player }
 
 type Sitting {
   opponent: Text,
@@ -12,6 +13,7 @@ type Sitting {
   nest: List<Int> = [],
   player: Player = 1,
   played: List<Played> = [],
+  tilt: Tilt? = none,  // The handicap that's in force.
   seen: Map<List<Int>, Bool> = Map(),
   screen: List<Text> = [],  // What the game printed that the model hasn't accounted for yet.
 }
@@ -55,6 +57,17 @@ fn Sitting.begin(edit self, nest: [Int], player: Player) {
   @player = player
   @played.clear()
   @expect_status()
+}
+
+fn Sitting.begin_untilted(edit self, nest: [Int]) {
+  @tilt = none
+  @begin(nest, 1)
+}
+
+fn Sitting.expect_rematch(edit self) {
+  tilt = @tilt else return @begin(@start, 1)
+  @begin(@start, tilt.starter)
+  expect model.can_force_win(@nest, edit @seen) == (@player == tilt.helped)
 }
 
 fn Sitting.expect_status(edit self) {
@@ -130,7 +143,7 @@ fn Sitting.expect_deal(edit self, is_winnable: Bool) {
   expect @next_line().starts_with(if is_winnable { "A new easy nest." } else { "A mystery nest." })
   nest = model.eggs_shown(@screen.join("\n"))
   expect not is_winnable or model.can_force_win(nest, edit @seen)
-  @begin(nest, 1)
+  @begin_untilted(nest)
 }
 
 fn Sitting.expect_undo(edit self) {
@@ -188,7 +201,9 @@ fn Sitting.expect_handicap(edit self, number: Int?) {
   if number is some(taken) {
     offer = offers.get(taken - 1) else return @expect_line(Mistake.handicap.advice)
     @expect_line(offer.wording)
-    @begin(offer.nest, if offer.goes_second { 3 - helped } else { helped })
+    starter: Player = if offer.goes_second { 3 - helped } else { helped }
+    @tilt = Tilt { helped, starter }
+    @begin(offer.nest, starter)
     expect model.can_force_win(@nest, edit @seen) == (@player == helped)
   } else if offers.is_empty() {
     @expect_line("No handicap makes this winnable nest easier: {model.shown(nest)}")
@@ -213,15 +228,15 @@ fn Sitting.expect_answer(edit self, line: Str) {
     ["nest", a, b] => if model.moves([number(a), number(b)]).is_empty() {
       expect @next_line().starts_with("Primes can't be cracked")
     } else {
-      @begin([number(a), number(b)], 1)
+      @begin_untilted([number(a), number(b)])
     }
     ["new"] => @expect_deal(is_winnable: true)
     ["mystery"] => @expect_deal(is_winnable: false)
-    ["again"] => @begin(@start, 1)
+    ["again"] => @expect_rematch()
     ["opponent", name] => {
       @opponent = name
       expect @next_line().contains(greeting(name))
-      @begin(@start, 1)
+      @begin_untilted(@start)
     }
     ["second"] if @played.is_empty() => @begin(@start, 3 - @player)
     ["second"] => expect @next_line().starts_with("It's too late")
@@ -278,18 +293,42 @@ fn Sitting.expect_honest_adverts(edit self, printed: [Text]) {
 
 fn printed_since(start: Int) -> List<Text> { Console.print.calls[start..].map(call => call.args.t) }
 
-test "a long sitting prints what the model says" (opponent: Opponent, seed: u32) {
-  var session = Session.start(opponent, :easy, seed), rng = random.new(seed)
+fn start_both(opponent: Opponent, seed: Int) -> (Session, Sitting) {
+  session = Session.start(opponent, :easy, seed)
   var sitting = Sitting { opponent: opponent.name, screen: printed_since(0) }
   expect sitting.next_line().contains(greeting(opponent.name))
   sitting.expect_answer("new")
+  (session, sitting)
+}
 
+fn Sitting.type_into(edit self, edit session: Session, line: Str) {
+  start = Console.print.calls.size
+  session.obey(command.parse(line))
+  @screen = printed_since(start)
+  @expect_answer(line)
+  @expect_honest_adverts(printed_since(start))
+}
+
+test "a long sitting prints what the model says" (opponent: Opponent, seed: u32) {
+  var (session, sitting) = start_both(opponent, seed), rng = random.new(seed)
   for _ in 0..150 {
-    line = sitting.random_line(edit rng)
-    start = Console.print.calls.size
-    session.obey(command.parse(line))
-    sitting.screen = printed_since(start)
-    sitting.expect_answer(line)
-    sitting.expect_honest_adverts(printed_since(start))
+    sitting.type_into(edit session, sitting.random_line(edit rng))
+  }
+}
+
+// A long sitting seldom keeps a handicap for long, so this one takes many.
+test "whatever follows a handicap, a rematch starts as the model says" (
+  opponent: Opponent,
+  seed: u32,
+) {
+  var (session, sitting) = start_both(opponent, seed), rng = random.new(seed)
+  for _ in 0..10 {
+    sitting.type_into(edit session, "nest {rng.between(2, 12)} {rng.between(2, 12)}")
+    sitting.type_into(edit session, sitting.random_line(edit rng))
+    sitting.type_into(edit session, "handicap {rng.between(1, 5)}")
+    for _ in 0..4 {
+      sitting.type_into(edit session, sitting.random_line(edit rng))
+      if rng.chance(0.5) { sitting.type_into(edit session, "again") }
+    }
   }
 }
