@@ -7,9 +7,6 @@
 - **Should there be a largest egg?** Here any egg that fits in 63 bits is allowed, with a warning. A
   hint for one of 19 digits takes minutes, and only Ctrl-C stops it, which ends the sitting. The
   alternative is to refuse eggs above about 13 digits.
-- **Should `again` keep a handicap's first player?** Here the student, or Player 1, always starts.
-  So a rematch loses "Go second", and gives Player 1 a nest that was tilted for Player 2. The
-  alternative is to keep whoever started.
 
 ## Rules that must always hold
 1. Every crack uses two whole factors above one whose product is exactly the egg, and every such
@@ -18,7 +15,8 @@
 3. Players take turns, every game ends, and the last player to crack an egg wins.
 4. At full strength, the computer never lets a winning position slip.
 5. A nest that's advertised as winnable, dealt or as a handicap, has a winning first move. A
-   handicap makes the change that it describes, and the player that it's for can win.
+   handicap makes the change that it describes, and the player that it's for can win. While it's in
+   force, `again` always gives a game that this player can win.
 6. The coach tells the truth: a hint wins, and a missed win is reported just when one was missed.
    Each friend's count is exactly the number of missed wins that `review` shows for that player.
 7. The crack that a player typed is the one that's played. A foul or a question to the coach leaves
@@ -43,8 +41,11 @@
   player's are counted apart, Player 1 first. A player who missed none is left out, and if nobody
   missed any, there's no count.
 - A nest of only primes is refused, since nobody would crack last.
-- `second` works only before the first crack. `again` and `opponent` restart the nest with the
-  student, or Player 1, to move.
+- `second` works only before the first crack. `opponent` restarts the nest with the student, or
+  Player 1, to move. So does `again` when no handicap is in force, even after `second`.
+- While a handicap is in force, `again` restarts its nest with the player whom it had start. If
+  that's the Hen, she cracks at once. Taking another handicap replaces it, and `new`, `mystery`,
+  `opponent` and an accepted `nest` forget it. `second`, `undo` and refused lines leave it alone.
 - `undo` takes back the last human crack and any reply by the Hen, even after the game has ended.
 - Handicaps change the nest as it stands, or the starting nest once the game is over. They take out
   one egg, put in a 4, 12 or 30, or swap who starts, and are listed only if they raise the share of

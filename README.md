@@ -35,7 +35,7 @@ An egg's worth is its Sprague-Grundy value, and cancelling tokens is xor.
 | `second`, `undo`, `look` | let the other player start, take back a crack, or see the nest |
 | `new`, `new hard` | get a nest that you can win |
 | `mystery`, `mystery hard` | get a nest where you work out whether to go first or second |
-| `nest 12 30`, `again` | play a nest of your own, or the same one again |
+| `nest 12 30`, `again` | play a nest of your own, or the same one again with any handicap that you took |
 | `opponent clever` | change who you play |
 | `hint`, `why` | learn which egg to crack, or the whole reason |
 | `tree 24`, `tree 24 3` | see an egg's hatching tree, two or three generations deep |
@@ -82,6 +82,9 @@ been read as a command, and stop at the state of the game, short of what's print
 - A handicap makes just the change that its description names, and its counts of first cracks and
   of winning ones are right. A lost nest is always offered one.
 - Once a handicap's game starts, the player that it's for can win, against the Hen or a friend.
+- A handicap stays in force until another is taken, or until `new`, `mystery`, `opponent` or an
+  accepted `nest`. Until then, `again` restarts its nest with the player whom it had start, and the
+  player that it's for can win.
 
 ## What's only tested
 - Reading the options and what you type, and that a mistyped line costs no turn.

@@ -41,15 +41,26 @@ const help = """
   rules, help, quit
   """
 
-pub type Session { game: Game, opponent: Opponent, level: Level, worths: Worths, rng: Rng }
+// An offer that was taken, and the player that it's for.
+data Handicap { offer: Offer, helped: Seat }
+
+pub type Session {
+  game: Game,
+  in_force: Handicap?,
+  opponent: Opponent,
+  level: Level,
+  worths: Worths,
+  rng: Rng,
+}
 
 // Deals the first nest.
 pub fn Session.start(opponent: Opponent, level: Level, seed: Int) -> Session {
   claim result.opponent == opponent and result.level == level and result.has_winnable_deal()
-  claim result.is_in_order()
+  claim result.is_in_order() and result.in_force is none
 
   var session = Session {
     game: Game.new([], :one),
+    in_force: none,
     opponent,
     level,
     worths: Worths.new(),
@@ -72,7 +83,8 @@ pub fn Session.obey(edit self, command: Command) {
   claim if command is :new(_) { @has_winnable_deal() }
   claim if command is :mystery(_) { @has_mystery_deal() }
   claim if command is :nest(nest) { @answers_nest(old self, nest) }
-  claim if command is :again | :opponent(_) { @goes_on_from([], (old @game).first_nest(), :one) }
+  claim if command is :opponent(_) { @goes_on_from([], (old @game).first_nest(), :one) }
+  claim if command is :again { @answers_again(old self) }
   claim if command is :second { @answers_second(old self) }
   claim if command is :undo { @answers_undo(old self) }
 
@@ -81,6 +93,13 @@ pub fn Session.obey(edit self, command: Command) {
 
   // A handicap is the one with that number, and the player that it's for can win it.
   claim if command is :take_handicap(number) { @answers_handicap(old self, number) }
+
+  // A handicap lasts until it's replaced or forgotten, and no rematch is lost for its player.
+  claim if command is not :take_handicap(_) {
+    @in_force == if forgets_handicap(command) { none } else { old @in_force }
+  }
+
+  claim if command is :again and old @in_force is some(taken) { @game.favors(taken.helped) }
 
   // The coach is asked about the nest that's in play.
   claim before coach.advice(nest, _) { command is not :hint | :why or nest == (old @game).nest }
@@ -109,12 +128,12 @@ pub fn Session.obey(edit self, command: Command) {
       @deal_mystery()
     }
     :nest(nest) => @use_nest(nest)
-    :again => @begin(@game.first_nest(), :one)
+    :again => @restart()
     :second => @go_second()
     :opponent(opponent) => {
       @opponent = opponent
       @introduce_opponent()
-      @begin(@game.first_nest(), :one)
+      @begin_afresh(@game.first_nest())
     }
     :hint => Console.print(coach.hint(@game.nest, edit @worths))
     :why => Console.print(coach.explain(@game.nest, edit @worths))
@@ -156,7 +175,7 @@ fn Session.deal_winnable(edit self) {
 
   nest = deal.winnable(@level, edit @worths, edit @rng)
   Console.print("A new {@level.name} nest. It's winnable, if you find the right first crack.")
-  @begin(nest, :one)
+  @begin_afresh(nest)
 }
 
 fn Session.deal_mystery(edit self) {
@@ -164,7 +183,7 @@ fn Session.deal_mystery(edit self) {
 
   nest = deal.mystery(@level, edit @worths, edit @rng)
   Console.print("A mystery nest. Crack an egg if you think it pays to go first, or type second.")
-  @begin(nest, :one)
+  @begin_afresh(nest)
 }
 
 // Factors are found by trial division, which starts to take seconds at about this size.
@@ -185,7 +204,7 @@ fn Session.use_nest(edit self, nest: [Egg]) {
     return Console.print("Primes can't be cracked, so a nest needs some other egg too.")
   }
 
-  @begin(nest, :one)
+  @begin_afresh(nest)
 }
 
 fn Session.go_second(edit self) {
@@ -196,6 +215,19 @@ fn Session.go_second(edit self) {
   }
 
   @begin(@game.first_nest(), @game.to_move.other())
+}
+
+fn Session.begin_afresh(edit self, nest: [Egg]) {
+  @in_force = none
+  @begin(nest, :one)
+}
+
+fn Session.restart(edit self) {
+  proved require if @in_force is some(taken) { not is_hens(taken.helped, @opponent) }
+  claim @answers_again(old self)
+
+  Handicap { offer, helped } = @in_force else return @begin(@game.first_nest(), :one)
+  @begin(offer.nest, if offer.change is :go_second { helped.other() } else { helped })
 }
 
 fn Session.begin(edit self, nest: [Egg], starter: Seat) {
@@ -337,9 +369,9 @@ fn Session.take_handicap(edit self, number: Int) {
   if not (1 <= number <= offers.size) { return Console.print(Mistake.handicap.advice) }
 
   offer = offers[number - 1]
-  helped = @seat_to_help()
   Console.print(offer.describe())
-  @begin(offer.nest, if offer.change is :go_second { helped.other() } else { helped })
+  @in_force = Handicap { offer, helped: @seat_to_help() }
+  @restart()
 }
 
 fn Session.show_nest(self) { Console.print("  Nest: {wording.nest(@game.nest)}") }

@@ -8,6 +8,9 @@ pub spec fn Session.is_in_order(self) -> Bool {
   eggs.can_crack(@game.first_nest())
     and not (is_hens(@game.to_move, @opponent) and eggs.can_crack(@game.nest))
     and every turn in @game.turns { turn.seat is :one or is_up_to_strength(turn, @opponent) }
+    and if @in_force is some(taken) {
+      taken.offer.nest == @game.first_nest() and not is_hens(taken.helped, @opponent)
+    }
 }
 
 spec fn is_slip(turn: Turn) -> Bool {
@@ -31,11 +34,17 @@ spec fn is_question(command: Command) -> Bool {
   command is :look | :hint | :why | :tree(_, _) | :review | :list_handicaps | :rules | :help | :quit
 }
 
+spec fn forgets_handicap(command: Command) -> Bool {
+  command is :new(_) | :mystery(_) | :opponent(_)
+    or (command is :nest(nest) and eggs.can_crack(nest))
+}
+
 spec fn is_hens(seat: Seat, opponent: Opponent) -> Bool { seat is :two and opponent is not :friend }
 
 // Only the worths may differ, and those are proved right whatever they remember.
 spec fn Session.is_unchanged(self, before: Session) -> Bool {
   @game == before.game
+    and @in_force == before.in_force
     and @opponent == before.opponent
     and @level == before.level
     and identical(@rng, before.rng)
@@ -69,6 +78,14 @@ spec fn Session.has_mystery_deal(self) -> Bool {
 
 spec fn Session.answers_nest(self, before: Session, nest: [Egg]) -> Bool {
   if eggs.can_crack(nest) { @goes_on_from([], nest, :one) } else { @is_unchanged(before) }
+}
+
+spec fn Session.answers_again(self, before: Session) -> Bool {
+  if before.in_force is some(taken) {
+    @starts(taken.offer, taken.helped)
+  } else {
+    @goes_on_from([], before.game.first_nest(), :one)
+  }
 }
 
 spec fn Session.answers_second(self, before: Session) -> Bool {
@@ -110,7 +127,7 @@ spec fn Session.answers_attempt(self, before: Session, attempt: Attempt) -> Bool
     and @goes_on_from(was.turns + [turn], eggs.hatched(was.nest, turn.crack), was.to_move.other())
 }
 
-// A number that's on the list starts that offer, and any other changes nothing.
+// A number that's on the list starts that offer and puts it in force. Any other changes nothing.
 spec fn Session.answers_handicap(self, before: Session, number: Int) -> Bool {
   was = before.game
   tilted = if eggs.can_crack(was.nest) { was.nest } else { was.first_nest() }
@@ -118,7 +135,9 @@ spec fn Session.answers_handicap(self, before: Session, number: Int) -> Bool {
   any handicap.offers(nest, _) returned offers {
     nest == tilted
       and if offers.get(number - 1) is some(offer) {
-        offer.change.leads(tilted, @game.first_nest()) and @starts(offer, helped)
+        offer.change.leads(tilted, @game.first_nest())
+          and @starts(offer, helped)
+          and @in_force == Handicap { offer, helped }
       } else {
         @is_unchanged(before)
       }
