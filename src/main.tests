@@ -370,6 +370,37 @@ test "a rematch between friends keeps its handicap" with scenarios {
   })
 }
 
+test "a number with a thousands comma is refused" with scenarios {
+  with_game(() => {
+    lines: List<Str> = [
+      "nest 2,048",
+      "tree 2,048",
+      "nest 1,000",
+      "nest 12,144 6",
+      "nest 1,000,000,000,000",
+      "look",
+      "nest 12,30",
+      "nest 12, 144",
+      "nest 12,1440",
+    ]
+    expect answers(lines) == """
+      Write numbers without commas, like 2048, and put spaces between them.
+      Write numbers without commas, like 2048, and put spaces between them.
+      Write numbers without commas, like 2048, and put spaces between them.
+      Write numbers without commas, like 2048, and put spaces between them.
+      Write numbers without commas, like 2048, and put spaces between them.
+        Nest: (6) (12)
+      Your turn.
+        Nest: (12) (30)
+      Your turn.
+        Nest: (12) (144)
+      Your turn.
+        Nest: (12) (1440)
+      Your turn.
+      """
+  })
+}
+
 test "a huge egg comes with a warning" with scenarios {
   with_game(() => {
     expect answer(["nest 10000000000000"]).starts_with("That's a huge egg")
