@@ -35,6 +35,41 @@ test "commands and their words" {
   expect parse(each("dance", "again again")) fails :unknown
 }
 
+fn complaint(line: Str) -> Text {
+  _ = parse(line) catch mistake { return mistake.advice }
+  "none"
+}
+
+const no_commas = "Write numbers without commas, like 2048, and put spaces between them."
+
+test "thousands are refused wherever they stand, ahead of any other complaint" (extra: u32) {
+  name = each("nest ", " NEST\t", "tree ", "tree,")
+  before = each("", "12 ", "12,", "1 ", "egg ", "-", "99999999999999999999 ")
+  after = each("", " 3", ",3", ",", " 0 0", ".", "th")
+  expect complaint("{name}{before}{(1000 + Int(extra)).with_commas()}{after}") == no_commas
+}
+
+test "any other comma is as good as a space" {
+  name = each("nest", "tree")
+  left = each("", "1", "12", "144", "1440", "egg")
+  comma = each(",", ", ", " ,", ",,")
+  right = each("", "3", "30", "048", "300", "3000", "0030", "30x", "egg")
+  line = "{name} {left}{comma}{right}"
+  if left.to_int() is not none and comma == "," and right is "048" | "300" {
+    expect complaint(line) == no_commas
+  } else if complaint(line) == "none" {
+    expect parse(line) == parse("{name} {left} {right}")
+  } else {
+    expect complaint(line) == complaint("{name} {left} {right}")
+  }
+}
+
+test "only nest and tree complain of commas" {
+  expect parse(each("2 x 1,024", "crack 2,048 = 2 x 1024")) fails :crack
+  expect parse(each("handicap 1,000", "nests 1,000")) fails :unknown
+  expect parse("new 1,000") fails :level
+}
+
 test "no line makes the parser panic" (line: Text) {
   _ = parse(line) catch _ { Command.look }
 }
