@@ -1,9 +1,6 @@
 # Notes
 
 ## Open questions about the spec
-- **May a number have commas?** Here a comma separates numbers, so `nest 12,30` works, but
-  `nest 2,048` gives the eggs 2 and 48, and `tree 2,048` is about 2. The alternative is to refuse a
-  comma before exactly three digits, which would refuse `nest 12,144` too.
 - **Should there be a largest egg?** Here any egg that fits in 63 bits is allowed, with a warning. A
   hint for one of 19 digits takes minutes, and only Ctrl-C stops it, which ends the sitting. The
   alternative is to refuse eggs above about 13 digits.
@@ -36,7 +33,8 @@
 - Twin eggs count once when cracks are counted, and so do 3 x 4 and 4 x 3.
 - The sleepy Hen cracks at random. The clever Hen does too, until no egg that can be cracked is
   above 20, and then plays perfectly. Any Hen who can't win cracks at random.
-- A foul or a mistyped line is explained, and costs no turn.
+- A foul or a mistyped line is explained, and costs no turn. A thousands comma in a `nest` or `tree`
+  line is reported ahead of any other complaint.
 - The count of missed wins at the end of a game leaves out the Hen's. Between friends each
   player's are counted apart, Player 1 first. A player who missed none is left out, and if nobody
   missed any, there's no count.

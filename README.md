@@ -46,6 +46,10 @@ An egg's worth is its Sprague-Grundy value, and cancelling tokens is xor.
 An egg can be any whole number from 2 that fits in 63 bits. One of 12 digits takes under a second
 to work out, one of 15 takes seconds, and one of 19 can take far longer than a minute.
 
+Write numbers without commas. In a `nest` or `tree` line, a comma with a digit just before it and
+exactly three digits just after it refuses the whole line, as in `nest 2,048` or `nest 12,144`.
+Other commas separate numbers, as in `nest 12,30`, `nest 12, 144` and `nest 12,1440`.
+
 ## What's proved
 These hold for every nest, and after any order of commands. "Can win" means what the rules say,
 against any replies, and worths are proved to tell exactly that. The proofs start once a line has

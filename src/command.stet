@@ -47,6 +47,7 @@ pub table Mistake | advice: Str {
   unknown         | "I don't know that one. Type a crack, like 3 x 4, or help."
   crack           | "Write a crack as two whole factors, like 3 x 4 or 12 = 3 x 4."
   egg             | "An egg is a whole number from 2 up, like 12."
+  comma           | "Write numbers without commas, like 2048, and put spaces between them."
   too_long        | "That number has more digits than I can hold."
   tree            | "Name an egg, like tree 24. To see three generations, type tree 24 3."
   handicap        | "Type handicap to see the choices, and then pick one, like handicap 1."
@@ -59,6 +60,8 @@ pub fn parse(line: Str) -> Command {
   if text.get(0) is some('0'..='9' | '-') { return :crack(parse_attempt(text)) }
 
   words = text.split_in(separators).filter(word => not word.is_empty())
+  if words is ["nest" | "tree", ..] and has_thousands_comma(text) { fail Mistake.comma }
+
   match words {
     [] | ["look"] | ["nest"] => :look
     ["crack", ..] => :crack(parse_attempt(text.trim_prefix("crack")))
@@ -87,6 +90,18 @@ pub fn parse(line: Str) -> Command {
 }
 
 const separators = ascii_set(" \t,")
+const digits = ascii_set("0123456789")
+
+// Looks for a comma with a digit just before it and exactly three just after it, as in 2,048.
+fn has_thousands_comma(line: [u8]) -> Bool {
+  for at in 1..line.size {
+    if line[at] == ',' and digits.has(line[at - 1]) and line.skip(at + 1, digits) == at + 4 {
+      return true
+    }
+  }
+
+  false
+}
 
 // Reads "3 x 4", "12 = 3 x 4" or "3 x 4 = 12".
 fn parse_attempt(text: Str) -> Attempt {
