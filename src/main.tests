@@ -401,6 +401,35 @@ test "a number with a thousands comma is refused" with scenarios {
   })
 }
 
+test "an egg above the largest is refused" with scenarios {
+  with_game(() => {
+    lines: List<Str> = [
+      "nest 1000000000000",
+      "nest 12 1000000000000000000",
+      "tree 1000000000000 1",
+      "tree 999999999999999999999999999999",
+      "nest 1 1000000000000",
+      "nest 1000000000000 1",
+      "look",
+      "nest 999999999999 999999999989",
+      "999999999999999999999999999999 x 2",
+    ]
+    expect answers(lines) == """
+      The largest egg is 999999999999.
+      The largest egg is 999999999999.
+      The largest egg is 999999999999.
+      The largest egg is 999999999999.
+      An egg is a whole number from 2 up, like 12.
+      The largest egg is 999999999999.
+        Nest: (6) (12)
+      Your turn.
+        Nest: (999999999999)   primes: 999999999989
+      Your turn.
+      That number has more digits than I can hold.
+      """
+  })
+}
+
 test "a huge egg comes with a warning" with scenarios {
   with_game(() => {
     expect answer(["nest 10000000000000"]).starts_with("That's a huge egg")
