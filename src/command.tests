@@ -70,6 +70,32 @@ test "only nest and tree complain of commas" {
   expect parse("new 1,000") fails :level
 }
 
+const too_large = "The largest egg is 999999999999."
+
+test "an egg has at most twelve digits, however it's written" (number: u32) {
+  size = each(1..=40)
+  egg = "{Int(number) + 20}".repeat(size)[..size]
+  written = "{each("", "+", "00000000000000000000")}{egg}"
+  line = each("nest {written}", "nest 12 {written} 6", "tree {written}", "tree {written} 3")
+  expect complaint(line)
+    == if size > 12 { too_large } else if egg == "1" { Mistake.egg.advice } else { "none" }
+}
+
+test "the leftmost bad number decides the complaint" {
+  large = each("1000000000000", "9223372036854775807", "9223372036854775808")
+  bad = each("1", "0", "egg", "-{large}", "{large}x")
+  name = each("nest", "tree")
+  expect complaint("{name} {large} {bad}") == too_large
+  expect parse("{name} {bad} {large}") fails :egg
+}
+
+test "the largest egg doesn't limit other numbers" {
+  expect parse("tree 999999999999 1000000000000") == :tree(999_999_999_999, 1_000_000_000_000)
+  expect parse("handicap 1000000000000") == :take_handicap(1_000_000_000_000)
+  expect parse("1000000000000 x 2") == :crack(Attempt { egg: none, a: 1_000_000_000_000, b: 2 })
+  expect parse("{each("tree 24", "handicap")} 99999999999999999999") fails :too_long
+}
+
 test "no line makes the parser panic" (line: Text) {
   _ = parse(line) catch _ { Command.look }
 }

@@ -2,6 +2,9 @@
 
 pub type Egg = Int where it >= 2
 
+// No egg, whether typed, dealt or hatched, is too large to work out while the player waits.
+claim every egg: Egg { egg <= 999_999_999_999 }
+
 // An egg with two of its factors. Only this module can make one, so every crack is a legal one.
 pub type Crack { pub readonly egg: Egg, pub readonly small: Int, pub readonly large: Int }
   claim 2 <= @small <= @large and @small * @large == @egg
