@@ -1,9 +1,9 @@
 # Notes
 
 ## Open questions about the spec
-- **Should there be a largest egg?** Here any egg that fits in 63 bits is allowed, with a warning. A
-  hint for one of 19 digits takes minutes, and only Ctrl-C stops it, which ends the sitting. The
-  alternative is to refuse eggs above about 13 digits.
+- **Which complaint does `tree 1000000000000 3 1` get?** Here a `tree` line with too many words is
+  told how to write one, whatever its numbers, unless it has a thousands comma. The alternative is
+  to report the egg that's too large first.
 
 ## Rules that must always hold
 1. Every crack uses two whole factors above one whose product is exactly the egg, and every such
@@ -18,6 +18,7 @@
    Each friend's count is exactly the number of missed wins that `review` shows for that player.
 7. The crack that a player typed is the one that's played. A foul or a question to the coach leaves
    the game as it was.
+8. A refused line changes nothing, and no egg in play is ever above the largest, 999999999999.
 
 ## Other rules that a player would notice
 - A handicap is a small change to the nest (an egg taken out, an egg added, or the other player
@@ -50,5 +51,6 @@
   winning first cracks or turn a loss into a win. Taking one starts a new game. Between friends they
   help the player to move, or the loser.
 - A tree says "as above" for an egg that it has already drawn in full, or at least as deep.
-- An egg of 14 digits or more brings a warning that the answer may be slow.
+- If a line has several bad numbers, the leftmost decides the message. The largest egg doesn't limit
+  a typed crack, a tree's depth or a handicap's number.
 - The end of input quits, as `quit` does, with exit code 0. Nothing is saved.

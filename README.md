@@ -43,8 +43,9 @@ An egg's worth is its Sprague-Grundy value, and cancelling tokens is xor.
 | `handicap`, `handicap 1` | list changes to the nest that favor you, or take one |
 | `rules`, `help`, `quit` | |
 
-An egg can be any whole number from 2 that fits in 63 bits. One of 12 digits takes under a second
-to work out, one of 15 takes seconds, and one of 19 can take far longer than a minute.
+An egg is a whole number from 2 to 999999999999. A `nest` or `tree` line with a larger one is
+refused. Even the largest takes under a second to work out, but a nest of a hundred that large takes
+about a minute for a hint and a handicap.
 
 Write numbers without commas. In a `nest` or `tree` line, a comma with a digit just before it and
 exactly three digits just after it refuses the whole line, as in `nest 2,048` or `nest 12,144`.
@@ -60,7 +61,9 @@ been read as a command, and stop at the state of the game, short of what's print
   nest (the one you named, if you named one). The Hen's cracks follow the same rule.
 - An accepted crack is played with the factors that you gave, for the player whose turn it was. It
   replaces that egg with its two factors, each grown by one, and changes no other egg.
-- A foul or a question to the coach leaves the game, the opponent and the level as they were.
+- A foul or a question to the coach leaves the game, the handicap, the opponent and the level as they
+  were.
+- No egg is above 999999999999. That's checked whenever an egg is typed or hatches.
 - Players take turns, no game can go on forever, and the winner is the one who cracked last.
 
 **The Hen**
@@ -91,7 +94,8 @@ been read as a command, and stop at the state of the game, short of what's print
   player that it's for can win.
 
 ## What's only tested
-- Reading the options and what you type, and that a mistyped line costs no turn.
+- Reading the options and what you type, including which commas and eggs are refused, and that a
+  mistyped line changes nothing.
 - What's printed: the nest, whose turn it is, who won, why a crack was a foul, and the words and
   numbers in hints, reviews, handicaps, tokens and trees. That includes putting each friend's name
   beside their own count of missed wins.
@@ -101,9 +105,9 @@ been read as a command, and stop at the state of the game, short of what's print
   cracked is above 20.
 - All that rests on chance: that a deal turns up at all, that mystery nests are balanced, that a Hen
   picks among all the cracks that she may, and that a seed repeats a sitting.
-- That a huge egg with a small factor is shown at once, and that a crowded nest is answered quickly.
+- That a few of the largest eggs, or a crowd of small ones, are answered quickly.
 - That the game doesn't crash. Overflow and indexes that aren't proved safe are checked as it runs.
 
 The tests compare with a plain search of the whole game. src/session.tests plays long random
 sittings against a model, line by line. test/duel.py plays 60 games against the built program, and
-test/crowd.py times it on a nest of 2,000 eggs.
+test/crowd.py times it on a nest of 2,000 eggs, and on a few of the largest.

@@ -48,6 +48,7 @@ pub table Mistake | advice: Str {
   crack           | "Write a crack as two whole factors, like 3 x 4 or 12 = 3 x 4."
   egg             | "An egg is a whole number from 2 up, like 12."
   comma           | "Write numbers without commas, like 2048, and put spaces between them."
+  too_large       | "The largest egg is 999999999999."
   too_long        | "That number has more digits than I can hold."
   tree            | "Name an egg, like tree 24. To see three generations, type tree 24 3."
   handicap        | "Type handicap to see the choices, and then pick one, like handicap 1."
@@ -123,7 +124,11 @@ fn parse_number(text: Str, mistake: Mistake) -> Int {
   fail if is_digits { Mistake.too_long } else { mistake }
 }
 
-fn parse_egg(word: Str) -> Egg { Egg.of(parse_number(word, :egg)) else fail Mistake.egg }
+fn parse_egg(word: Str) -> Egg {
+  // A number that's too long for an Int still comes out above the largest egg.
+  number = word.trim().trim_prefix("+").bytes.parse_size_clamped() else fail Mistake.egg
+  Egg.of(number) else fail if number > eggs.largest { Mistake.too_large } else { Mistake.egg }
+}
 
 fn parse_level(words: [Str]) -> Level? {
   match words {

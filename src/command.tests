@@ -29,7 +29,7 @@ test "commands and their words" {
   expect parse("opponent friend") == :opponent(:friend)
   expect parse("tree 24 3") == :tree(24, 3)
   expect parse(each("tree", "tree 24 0", "tree 24 3 1")) fails :tree
-  expect parse(each("nest 1", "nest -4", "nest twelve")) fails :egg
+  expect parse(each("nest 1", "nest -4", "nest twelve", "nest +", "nest ++4")) fails :egg
   expect parse(each("new silly", "new easy hard")) fails :level
   expect parse(each("opponent", "opponent fox")) fails :opponent
   expect parse(each("dance", "again again")) fails :unknown

@@ -1,8 +1,11 @@
 // The rules of the game: what an egg is, how it may be cracked, and what hatches.
 
-pub type Egg = Int where it >= 2
+pub const largest = 999_999_999_999
 
-// No egg, whether typed, dealt or hatched, is too large to work out while the player waits.
+pub type Egg = Int where 2 <= it <= largest
+
+// No egg, whether typed, dealt or hatched, is too large to work out while the player waits. The
+// limit is written out again, so that a slip in `largest` is caught.
 claim every egg: Egg { egg <= 999_999_999_999 }
 
 // An egg with two of its factors. Only this module can make one, so every crack is a legal one.
@@ -46,7 +49,7 @@ pub fn cracks_of(egg: Egg) -> List<Crack> {
   cracks
 }
 
-// Stops at the first factor, since listing all those of a huge egg takes seconds.
+// Stops at the first factor, since every egg in the nest is tested whenever it's shown.
 pub fn is_prime(egg: Egg) -> Bool {
   claim result == not any crack: Crack { crack.egg == egg }
 

@@ -430,18 +430,21 @@ test "an egg above the largest is refused" with scenarios {
   })
 }
 
-test "a huge egg comes with a warning" with scenarios {
+test "the largest egg is answered with no warning" with scenarios {
   with_game(() => {
-    expect answer(["nest 10000000000000"]).starts_with("That's a huge egg")
-    expect answer(["tree 10000000000000 1"]).starts_with("That's a huge egg")
-    expect answer(["nest 9999999999999"]).starts_with("  Nest:")
+    expect answer(["nest 999999999999"]) == "  Nest: (999999999999)\nYour turn."
+    expect answer(["nest 999999999999", "look"]) == "  Nest: (999999999999)\nYour turn."
+    expect answer(["tree 999999999999 1"]).starts_with("(999999999999) worth ")
   })
 }
 
-test "showing a huge egg doesn't wait for all its factors" with scenarios {
+test "a refused line changes nothing" with scenarios {
+  refused = each("nest 2,048", "tree 2,048", "nest 12 1000000000000", "nest 7", "handicap 9")
+  (before, after): (List<Str>, List<Str>) =
+    (["nest 12 12", "handicap 5"], ["look", "review", "again", "again", "new"])
   with_game(() => {
-    expect answer(["nest 9223372036854775807", "look"])
-      == "  Nest: (9223372036854775807)\nYour turn."
+    expect answers(before + [refused] + after).replace("{answer(before + [refused])}\n", "")
+      == answers(before + after)
   })
 }
 
@@ -449,9 +452,9 @@ type SmallFactor = Int where 2 <= it <= 1000
 
 test "an egg with a small factor holds up nothing that needs no thought" (
   factor: SmallFactor,
-  offset: u32,
+  offset: u16,
 ) {
-  egg = factor * (Int.max_value() / factor - offset)
+  egg = factor * (999_999_999_999 / factor - offset)
   var sitting = Session.start(:friend, :easy, 1)
   for line in [
     "nest {egg} 6",

@@ -137,10 +137,7 @@ pub fn Session.obey(edit self, command: Command) {
     }
     :hint => Console.print(coach.hint(@game.nest, edit @worths))
     :why => Console.print(coach.explain(@game.nest, edit @worths))
-    :tree(egg, depth) => {
-      warn_if_huge([egg])
-      Console.print(tree.draw(egg, depth, edit @worths))
-    }
+    :tree(egg, depth) => Console.print(tree.draw(egg, depth, edit @worths))
     :review => @review()
     :list_handicaps => @list_handicaps()
     :take_handicap(number) => @take_handicap(number)
@@ -186,20 +183,9 @@ fn Session.deal_mystery(edit self) {
   @begin_afresh(nest)
 }
 
-// Factors are found by trial division, which starts to take seconds at about this size.
-const huge_egg = 10_000_000_000_000
-
-fn warn_if_huge(nest: [Egg]) {
-  if nest.any(egg => egg >= huge_egg) {
-    Console.print("That's a huge egg, so I may think for a long time. Ctrl-C quits.")
-    _ = Stdout.flush()  // If output is lost, the program reports that as it exits.
-  }
-}
-
 fn Session.use_nest(edit self, nest: [Egg]) {
   claim @answers_nest(old self, nest)
 
-  warn_if_huge(nest)
   if nest.all(egg => eggs.is_prime(egg)) {
     return Console.print("Primes can't be cracked, so a nest needs some other egg too.")
   }

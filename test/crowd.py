@@ -1,11 +1,15 @@
 #!/usr/bin/env python3
-"""Gives the built program a crowded nest, on which no command should take more than a few seconds."""
+"""Gives the built program a crowded nest and the largest eggs, on which no command should be slow."""
+import itertools
 import os
 import subprocess
 
-nest = "nest " + " ".join(str(egg) for egg in range(2, 2002))
+crowded = "nest " + " ".join(str(egg) for egg in range(2, 2002))
 
-for lines, expected in [
+# The largest egg, the largest prime and the egg with the most cracks, beside some small ones.
+largest = "nest 999999999999 999999999989 963761198400 4 6"
+
+cases = [
     (["hint"], "Type why to see"),
     (["why"], "Equal tokens cancel"),
     (["second"], "The Hen cracked"),
@@ -13,7 +17,10 @@ for lines, expected in [
     (["2 x 2", "undo"], "Took back 4 = 2 x 2."),
     (["handicap"], "  1. Take out"),
     (["handicap 1"], "\nTake out"),
-]:
+    (["tree 999999999999"], "(999999999999) worth "),
+]
+
+for nest, (lines, expected) in itertools.product([crowded, largest], cases):
     game = subprocess.run(
         [os.environ["PROGRAM"], "--seed", "7"],
         input="\n".join([nest, *lines]),
