@@ -1,9 +1,11 @@
 # Notes
 
 ## Open questions about the spec
-- **Which complaint does `tree 1000000000000 3 1` get?** Here a `tree` line with too many words is
-  told how to write one, whatever its numbers, unless it has a thousands comma. The alternative is
-  to report the egg that's too large first.
+- **Does `sheet hard` change the level?** Here it does, since `sheet` takes the same words as `quiz`,
+  so the next `new` is hard too. The alternative is to use the level for that sheet alone.
+- **What does a bad `quiz` or `sheet` line get during a quiz?** Here it counts as mistyped, and is
+  explained, as `nest 1` and `new silly` are. That includes `quiz 7`, though `nest 7` is told to
+  finish the quiz first. The alternative is to say that to them all.
 
 ## Rules that must always hold
 1. Every crack uses two whole factors above one whose product is exactly the egg, and every such
@@ -19,6 +21,9 @@
 7. The crack that a player typed is the one that's played. A foul or a question to the coach leaves
    the game as it was.
 8. A refused line changes nothing, and no egg in play is ever above the largest, 999999999999.
+9. A quiz's answer is marked right exactly when it wins, which is exactly when a sheet's key lists it.
+10. A quiz's score counts exactly the questions that were answered right without `hint` or `why`.
+11. A quiz or a sheet never disturbs the game: its nest, turn, cracks so far, opponent and handicap.
 
 ## Other rules that a player would notice
 - A handicap is a small change to the nest (an egg taken out, an egg added, or the other player
@@ -30,18 +35,20 @@
 - A student plays the computer or a friend. The computer at full strength is the default.
 - A dealt nest has different eggs, each a product from the times tables: two eggs from the tables up
   to 5 when easy, three up to 9 when medium, and four up to 12 when hard. In a winnable one, at most
-  half of the first cracks win. `new` and `mystery` keep the last level.
+  half of the first cracks win. `new`, `mystery`, `quiz` and `sheet` share one level, and keep the
+  last that was named.
 - Twin eggs count once when cracks are counted, and so do 3 x 4 and 4 x 3.
 - The sleepy Hen cracks at random. The clever Hen does too, until no egg that can be cracked is
   above 20, and then plays perfectly. Any Hen who can't win cracks at random.
-- A foul or a mistyped line is explained, and costs no turn. A thousands comma in a `nest` or `tree`
-  line is reported ahead of any other complaint.
+- A foul or a mistyped line is explained, and costs no turn. A thousands comma in a `nest`, `tree`,
+  `quiz` or `sheet` line is reported ahead of any other complaint. Otherwise a `tree` line with too
+  many words is told how to write one, whatever its numbers.
 - The count of missed wins at the end of a game leaves out the Hen's. Between friends each
   player's are counted apart, Player 1 first. A player who missed none is left out, and if nobody
   missed any, there's no count.
 - A nest of only primes is refused, since nobody would crack last.
-- `second` works only before the first crack. `opponent` restarts the nest with the student, or
-  Player 1, to move. So does `again` when no handicap is in force, even after `second`.
+- In a game, `second` works only before the first crack. `opponent` restarts the nest with the
+  student, or Player 1, to move. So does `again` when no handicap is in force, even after `second`.
 - While a handicap is in force, `again` restarts its nest with the player whom it had start. If
   that's the Hen, she cracks at once. Taking another handicap replaces it, and `new`, `mystery`,
   `opponent` and an accepted `nest` forget it. `second`, `undo` and refused lines leave it alone.
@@ -53,4 +60,11 @@
 - A tree says "as above" for an egg that it has already drawn in full, or at least as deep.
 - If a line has several bad numbers, the leftmost decides the message. The largest egg doesn't limit
   a typed crack, a tree's depth or a handicap's number.
+- The order in which a question's eggs were typed makes no difference: its `hint` and `why` name the
+  same crack as its mark would.
+- A retry is a quiz of its own, so help that was taken before doesn't count against it, and the next
+  `quiz missed` asks what the retry missed.
+- In a quiz, an empty line or a bare `nest` repeats the question, as `look` does. `quit` gives no
+  score.
+- Dealing a quiz or a sheet draws on the seed, so later deals and the Hen's random picks may differ.
 - The end of input quits, as `quit` does, with exit code 0. Nothing is saved.
