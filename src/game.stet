@@ -83,20 +83,20 @@ pub type Foul =
   | prime(Int)
   | small_factor
 
-pub fn Game.referee(self, attempt: Attempt) -> Crack {
+pub fn referee(nest: [Egg], attempt: Attempt) -> Crack {
   spec exact = attempt.a * attempt.b
   claim succeeds
     == (attempt.a > 1
       and attempt.b > 1
       and (attempt.egg is none or attempt.egg == exact)
-      and any egg in @nest { egg == exact })
+      and any egg in nest { egg == exact })
   claim if succeeds {
-    @nest.has(result.egg) and result.egg == exact and result.small == min(attempt.a, attempt.b)
+    nest.has(result.egg) and result.egg == exact and result.small == min(attempt.a, attempt.b)
   }
 
   product = attempt.a.checked_mul(attempt.b) else fail Foul.too_large
   if attempt.egg is some(named) and named != product { fail Foul.wrong_product(product, named) }
-  egg = @nest.first_where(egg => egg == product) else fail Foul.no_such_egg(product)
+  egg = nest.first_where(egg => egg == product) else fail Foul.no_such_egg(product)
   Crack.of(egg, attempt.a, attempt.b) else {
     fail if eggs.is_prime(egg) { Foul.prime(egg) } else { Foul.small_factor }
   }

@@ -14,12 +14,12 @@ test "the players take turns, and the last to crack wins" {
 }
 
 test "the referee names each foul" {
-  game = Game.new([12, 7], :one)
-  expect game.referee(Attempt { egg: each(none, some(12)), a: 4, b: 3 }) == crack(3, 4)
-  expect game.referee(Attempt { egg: 12, a: 3, b: 5 }) fails :wrong_product(15, 12)
-  expect game.referee(Attempt { egg: none, a: 3, b: 5 }) fails :no_such_egg(15)
-  expect game.referee(Attempt { egg: none, a: 1, b: 7 }) fails :prime(7)
-  expect game.referee(Attempt { egg: none, a: 1, b: 12 }) fails :small_factor
-  expect game.referee(Attempt { egg: none, a: -3, b: -4 }) fails :small_factor
-  expect game.referee(Attempt { egg: none, a: Int.max_value(), b: 2 }) fails :too_large
+  nest: List<Egg> = [12, 7]
+  expect referee(nest, Attempt { egg: each(none, some(12)), a: 4, b: 3 }) == crack(3, 4)
+  expect referee(nest, Attempt { egg: 12, a: 3, b: 5 }) fails :wrong_product(15, 12)
+  expect referee(nest, Attempt { egg: none, a: 3, b: 5 }) fails :no_such_egg(15)
+  expect referee(nest, Attempt { egg: none, a: 1, b: 7 }) fails :prime(7)
+  expect referee(nest, Attempt { egg: none, a: 1, b: 12 }) fails :small_factor
+  expect referee(nest, Attempt { egg: none, a: -3, b: -4 }) fails :small_factor
+  expect referee(nest, Attempt { egg: none, a: Int.max_value(), b: 2 }) fails :too_large
 }

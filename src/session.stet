@@ -226,7 +226,10 @@ fn Session.begin(edit self, nest: [Egg], starter: Seat) {
 fn Session.crack(edit self, attempt: Attempt) {
   claim @answers_attempt(old self, attempt)
 
-  crack = @game.referee(attempt) catch foul { return Console.print(foul_text(foul, attempt)) }
+  crack = game.referee(@game.nest, attempt) catch foul {
+    return Console.print(foul_text(foul, attempt))
+  }
+
   @play(crack)
   @carry_on()
 }
