@@ -23,6 +23,9 @@ claim every opponent: Opponent {
 
 claim Opponent.friend.strength is none
 
+// Which nests a quiz or a sheet asks about.
+pub type Questions = own(List<List<Egg>>)
+
 pub type Command =
   | crack(Attempt)
   | look
@@ -39,6 +42,7 @@ pub type Command =
   | list_handicaps
   | take_handicap(Int)
   | undo
+  | sheet(Questions)
   | rules
   | help
   | quit
@@ -49,6 +53,8 @@ pub table Mistake | advice: Str {
   egg             | "An egg is a whole number from 2 up, like 12."
   comma           | "Write numbers without commas, like 2048, and put spaces between them."
   too_large       | "The largest egg is 999999999999."
+  only_primes     | "Primes can't be cracked, so a nest needs some other egg too."
+  empty_nest      | "Put a nest on each side of every slash."
   too_long        | "That number has more digits than I can hold."
   tree            | "Name an egg, like tree 24. To see three generations, type tree 24 3."
   handicap        | "Type handicap to see the choices, and then pick one, like handicap 1."
@@ -60,7 +66,10 @@ pub fn parse(line: Str) -> Command {
   text = line.trim().lower_ascii()
   if text.get(0) is some('0'..='9' | '-') { return :crack(parse_attempt(text)) }
 
-  words = text.split_in(separators).filter(word => not word.is_empty())
+  // A slash needs no spaces, even straight after the command's name.
+  if words_in(text.cut('/').0) is ["sheet", ..] { return :sheet(parse_questions(text, "sheet")) }
+
+  words = words_in(text)
   if words is ["nest" | "tree", ..] and has_thousands_comma(text) { fail Mistake.comma }
 
   match words {
@@ -92,6 +101,10 @@ pub fn parse(line: Str) -> Command {
 
 const separators = ascii_set(" \t,")
 const digits = ascii_set("0123456789")
+
+fn words_in(text: Str) -> List<Str> {
+  text.split_in(separators).filter(word => not word.is_empty())
+}
 
 // Looks for a comma with a digit just before it and exactly three just after it, as in 2,048.
 fn has_thousands_comma(line: [u8]) -> Bool {
@@ -136,4 +149,19 @@ fn parse_level(words: [Str]) -> Level? {
     [name] => some(Level.from_name(name) else fail Mistake.level)
     else => fail Mistake.level
   }
+}
+
+// Reads what follows the command's name.
+fn parse_questions(line: Str, name: Str) -> Questions {
+  if has_thousands_comma(line) { fail Mistake.comma }
+  rest = line.trim_chars(separators).trim_prefix(name)
+  :own(rest.split('/').map(text => parse_question(text)))
+}
+
+// The eggs are sorted, so that the coach recommends the same crack as the key lists first.
+fn parse_question(text: Str) -> List<Egg> {
+  nest = words_in(text).map(word => parse_egg(word))
+  if nest.is_empty() { fail Mistake.empty_nest }
+  if nest.all(egg => eggs.is_prime(egg)) { fail Mistake.only_primes }
+  nest.sorted()
 }

@@ -43,7 +43,7 @@ fn complaint(line: Str) -> Text {
 const no_commas = "Write numbers without commas, like 2048, and put spaces between them."
 
 test "thousands are refused wherever they stand, ahead of any other complaint" (extra: u32) {
-  name = each("nest ", " NEST\t", "tree ", "tree,")
+  name = each("nest ", " NEST\t", "tree ", "tree,", "sheet ", "sheet 7 // ")
   before = each("", "12 ", "12,", "1 ", "egg ", "-", "99999999999999999999 ")
   after = each("", " 3", ",3", ",", " 0 0", ".", "th")
   expect complaint("{name}{before}{(1000 + Int(extra)).with_commas()}{after}") == no_commas
@@ -64,7 +64,7 @@ test "any other comma is as good as a space" {
   }
 }
 
-test "only nest and tree complain of commas" {
+test "only lines that list eggs complain of commas" {
   expect parse(each("2 x 1,024", "crack 2,048 = 2 x 1024")) fails :crack
   expect parse(each("handicap 1,000", "nests 1,000")) fails :unknown
   expect parse("new 1,000") fails :level
@@ -94,6 +94,26 @@ test "the largest egg doesn't limit other numbers" {
   expect parse("handicap 1000000000000") == :take_handicap(1_000_000_000_000)
   expect parse("1000000000000 x 2") == :crack(Attempt { egg: none, a: 1_000_000_000_000, b: 2 })
   expect parse("{each("tree 24", "handicap")} 99999999999999999999") fails :too_long
+}
+
+test "slashes part a sheet's nests, with or without spaces" {
+  expect parse(each("sheet 12 30 / 6 6", "SHEET 30,12/6 6", ",sheet,12 30,/\t6, 6,"))
+    == :sheet(:own([[12, 30], [6, 6]]))
+  expect parse(each("sheet/12", "sheet/", "sheet 12 /", "sheet 12 / , / 6")) fails :empty_nest
+  expect parse(each("sheet12", "sheets 12", "/sheet 12", "look/")) fails :unknown
+  expect parse("nest 12 / 6") fails :egg
+}
+
+test "the leftmost bad nest decides the complaint" {
+  bad_nests = [
+    ("", Mistake.empty_nest),
+    ("7 2", :only_primes),
+    ("7 1", :egg),
+    ("hard", :egg),
+    ("1000000000000 1", :too_large),
+  ]
+  (first, mistake) = each(bad_nests)
+  expect complaint("sheet {each("", "12 /")} {first} / {each(bad_nests).0}") == mistake.advice
 }
 
 test "no line makes the parser panic" (line: Text) {

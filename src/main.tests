@@ -531,3 +531,10 @@ test "no order of commands crashes the game" (steps: List<Step>) {
     }))
   }
 }
+
+test "a sheet's key lists the cracks of twin eggs once" with scenarios {
+  with_game(() => {
+    expect answer(["sheet 12 12 7 12"])
+      .ends_with("Answer key\n1. 12 = 2 x 6\nTo take it here, type quiz 7 12 12 12")
+  })
+}

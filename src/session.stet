@@ -8,6 +8,7 @@ import ./game { Attempt, Foul, Game, Seat, Turn }
 import ./handicap { Offer }
 import ./hen
 import ./review
+import ./sheet
 import ./tree
 import ./wording
 import ./worth { Worths }
@@ -142,6 +143,7 @@ pub fn Session.obey(edit self, command: Command) {
     :list_handicaps => @list_handicaps()
     :take_handicap(number) => @take_handicap(number)
     :undo => @undo()
+    :sheet(:own(nests)) => Console.print(sheet.write(nests, edit @worths))
     :rules => Console.print(rules)
     :help => Console.print(help)
     :quit => Console.print("Goodbye!")
@@ -186,9 +188,7 @@ fn Session.deal_mystery(edit self) {
 fn Session.use_nest(edit self, nest: [Egg]) {
   claim @answers_nest(old self, nest)
 
-  if nest.all(egg => eggs.is_prime(egg)) {
-    return Console.print("Primes can't be cracked, so a nest needs some other egg too.")
-  }
+  if nest.all(egg => eggs.is_prime(egg)) { return Console.print(Mistake.only_primes.advice) }
 
   @begin_afresh(nest)
 }

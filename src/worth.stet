@@ -88,6 +88,7 @@ pub fn Worths.can_win(edit self, nest: [Egg]) -> Bool {
 // Lists the cracks after which the other player can't force a win.
 pub fn Worths.winning_cracks(edit self, nest: [Egg]) -> List<Crack> {
   claim every crack: Crack { result.has(crack) == eggs.is_winning(nest, crack) }
+  claim every crack: Crack { result.count_of(crack) <= 1 }
   claim result.size == eggs.legal_cracks(nest).count(crack => eggs.is_winning(nest, crack))
   claim result.is_empty() == not eggs.can_win(nest)
 
@@ -99,6 +100,7 @@ pub fn Worths.winning_cracks(edit self, nest: [Egg]) -> List<Crack> {
       winning.has(other) == (legal[..at].has(other) and eggs.is_winning(nest, other))
     }
 
+    invariant every other: Crack { winning.count_of(other) <= legal[..at].count_of(other) }
     invariant winning.size == legal[..at].count(done => eggs.is_winning(nest, done))
 
     // A crack only swaps one egg's worth for its chicks', so the rest needn't be added up again.
