@@ -42,7 +42,9 @@ pub type Command =
   | list_handicaps
   | take_handicap(Int)
   | undo
+  | quiz(Questions)
   | sheet(Questions)
+  | stop
   | rules
   | help
   | quit
@@ -67,7 +69,9 @@ pub fn parse(line: Str) -> Command {
   if text.get(0) is some('0'..='9' | '-') { return :crack(parse_attempt(text)) }
 
   // A slash needs no spaces, even straight after the command's name.
-  if words_in(text.cut('/').0) is ["sheet", ..] { return :sheet(parse_questions(text, "sheet")) }
+  opening = words_in(text.cut('/').0)
+  if opening is ["quiz", ..] { return :quiz(parse_questions(text, "quiz")) }
+  if opening is ["sheet", ..] { return :sheet(parse_questions(text, "sheet")) }
 
   words = words_in(text)
   if words is ["nest" | "tree", ..] and has_thousands_comma(text) { fail Mistake.comma }
@@ -92,6 +96,7 @@ pub fn parse(line: Str) -> Command {
     ["handicap"] => :list_handicaps
     ["handicap", number] => :take_handicap(parse_number(number, :handicap))
     ["undo"] => :undo
+    ["stop"] => :stop
     ["rules"] => :rules
     ["help" | "?"] => :help
     ["quit" | "exit" | "q"] => :quit

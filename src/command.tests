@@ -43,7 +43,7 @@ fn complaint(line: Str) -> Text {
 const no_commas = "Write numbers without commas, like 2048, and put spaces between them."
 
 test "thousands are refused wherever they stand, ahead of any other complaint" (extra: u32) {
-  name = each("nest ", " NEST\t", "tree ", "tree,", "sheet ", "sheet 7 // ")
+  name = each("nest ", " NEST\t", "tree ", "tree,", "sheet ", "sheet 7 // ", "quiz/")
   before = each("", "12 ", "12,", "1 ", "egg ", "-", "99999999999999999999 ")
   after = each("", " 3", ",3", ",", " 0 0", ".", "th")
   expect complaint("{name}{before}{(1000 + Int(extra)).with_commas()}{after}") == no_commas

@@ -538,3 +538,60 @@ test "a sheet's key lists the cracks of twin eggs once" with scenarios {
       .ends_with("Answer key\n1. 12 = 2 x 6\nTo take it here, type quiz 7 12 12 12")
   })
 }
+
+test "a quiz can be taken after a game has ended" with scenarios {
+  with_game(() => {
+    lines: List<Str> = ["nest 4", "2 x 2", "quiz 12 30 / 4", "hint", "6 x 5", "2 x 2", "undo"]
+    expect answers(lines) == """
+        Nest: (4)
+      Your turn.
+      You cracked 4 = 2 x 2, and out came 3 and 3.
+        Nest: nothing to crack   primes: 3 3
+      You cracked the last egg and won!
+      Type again or new.
+      Question 1 of 2: (12) (30)
+      Crack an egg to win, or type second.
+      There's a winning way to crack 30. Type why to see it.
+      Not quite: the reply 12 = 2 x 6 beats that. 30 = 2 x 15 wins.
+      Question 2 of 2: (4)
+      Crack an egg to win, or type second.
+      Right!
+      Score: 1 of 2.
+      Type quiz missed to retry 1.
+      Back to your game.
+        Nest: nothing to crack   primes: 3 3
+      You cracked the last egg and won!
+      Type again or new.
+      Took back 4 = 2 x 2.
+        Nest: (4)
+      Your turn.
+      """
+  })
+}
+
+test "a quiz in a game between friends leaves the turn as it was" with scenarios {
+  with_game(() => {
+    lines: List<Str> = ["nest 9 15", "3 x 5", "QUIZ 4,9 / 12", "second", "4 x 3", "undo"]
+    expect answers(lines, "--opponent friend") == """
+        Nest: (9) (15)
+      Player 1, your turn.
+      Player 1 cracked 15 = 3 x 5, and out came 4 and 6.
+        Nest: (4) (6) (9)
+      Player 2, your turn.
+      Question 1 of 2: (4) (9)
+      Crack an egg to win, or type second.
+      Right!
+      Question 2 of 2: (12)
+      Crack an egg to win, or type second.
+      Not quite: the reply 4 = 2 x 2 beats that. 12 = 2 x 6 wins.
+      Score: 1 of 2.
+      Type quiz missed to retry 1.
+      Back to your game.
+        Nest: (4) (6) (9)
+      Player 2, your turn.
+      Took back 15 = 3 x 5.
+        Nest: (9) (15)
+      Player 1, your turn.
+      """
+  })
+}

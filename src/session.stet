@@ -1,19 +1,20 @@
 // A sitting at the game: it carries out each command, and prints what happens.
 import random { Rng }
 import ./coach
-import ./command { Command, Mistake, Opponent }
+import ./command { Command, Mistake, Opponent, Questions }
 import ./deal { Level }
 import ./eggs { Crack, Egg }
 import ./game { Attempt, Foul, Game, Seat, Turn }
 import ./handicap { Offer }
 import ./hen
+import ./quiz { Answer, Question, Quiz }
 import ./review
 import ./sheet
 import ./tree
 import ./wording
 import ./worth { Worths }
 
-part session_terms
+part session_quiz, session_terms
 
 pub const rules = """
   Take turns to crack an egg into two factors above one. Both factors grow by
@@ -48,6 +49,7 @@ data Handicap { offer: Offer, helped: Seat }
 pub type Session {
   game: Game,
   in_force: Handicap?,
+  quiz: Quiz,  // The one that's running, or else the last one. At first it has no questions.
   opponent: Opponent,
   level: Level,
   worths: Worths,
@@ -58,10 +60,12 @@ pub type Session {
 pub fn Session.start(opponent: Opponent, level: Level, seed: Int) -> Session {
   claim result.opponent == opponent and result.level == level and result.has_winnable_deal()
   claim result.is_in_order() and result.in_force is none
+  claim result.quiz.questions.is_empty()
 
   var session = Session {
     game: Game.new([], :one),
     in_force: none,
+    quiz: Quiz.new([]),
     opponent,
     level,
     worths: Worths.new(),
@@ -77,36 +81,58 @@ pub fn Session.obey(edit self, command: Command) {
   proved require @is_in_order()
   claim @is_in_order()
 
-  claim @opponent == if command is :opponent(asked) { asked } else { old @opponent }
-  claim @level
-    == if command is :new(some(asked)) | :mystery(some(asked)) { asked } else { old @level }
+  // A quiz or a sheet never disturbs the game.
+  spec in_quiz = (old @quiz).is_running()
+  claim if in_quiz or command is :quiz(_) | :sheet(_) { @keeps_game(old self) }
 
-  claim if command is :new(_) { @has_winnable_deal() }
-  claim if command is :mystery(_) { @has_mystery_deal() }
-  claim if command is :nest(nest) { @answers_nest(old self, nest) }
-  claim if command is :opponent(_) { @goes_on_from([], (old @game).first_nest(), :one) }
-  claim if command is :again { @answers_again(old self) }
-  claim if command is :second { @answers_second(old self) }
-  claim if command is :undo { @answers_undo(old self) }
+  claim if in_quiz { @answers_in_quiz(old self, command) }
+
+  // The coach is asked about the question's nest, or else the nest that's in play.
+  claim before coach.advice(nest, _) {
+    command is not :hint | :why
+      or nest == if in_quiz { (old @quiz).nest() } else { (old @game).nest }
+  }
+
+  spec in_game = not in_quiz
+  claim @opponent == if in_game and command is :opponent(asked) { asked } else { old @opponent }
+  claim @level
+    == if in_game and command is :new(some(asked)) | :mystery(some(asked)) {
+      asked
+    } else {
+      old @level
+    }
+
+  claim if in_game and command is :new(_) { @has_winnable_deal() }
+  claim if in_game and command is :mystery(_) { @has_mystery_deal() }
+  claim if in_game and command is :nest(nest) { @answers_nest(old self, nest) }
+  claim if in_game and command is :opponent(_) { @goes_on_from([], (old @game).first_nest(), :one) }
+  claim if in_game and command is :again { @answers_again(old self) }
+  claim if in_game and command is :second { @answers_second(old self) }
+  claim if in_game and command is :undo { @answers_undo(old self) }
 
   // The crack that was typed is the one that's played, for the player whose turn it was.
-  claim if command is :crack(attempt) { @answers_attempt(old self, attempt) }
+  claim if in_game and command is :crack(attempt) { @answers_attempt(old self, attempt) }
 
   // A handicap is the one with that number, and the player that it's for can win it.
-  claim if command is :take_handicap(number) { @answers_handicap(old self, number) }
+  claim if in_game and command is :take_handicap(number) { @answers_handicap(old self, number) }
 
   // A handicap lasts until it's replaced or forgotten, and no rematch is lost for its player.
   claim if command is not :take_handicap(_) {
-    @in_force == if forgets_handicap(command) { none } else { old @in_force }
+    @in_force == if in_game and forgets_handicap(command) { none } else { old @in_force }
   }
 
-  claim if command is :again and old @in_force is some(taken) { @game.favors(taken.helped) }
+  claim if in_game and command is :again and old @in_force is some(taken) {
+    @game.favors(taken.helped)
+  }
 
-  // The coach is asked about the nest that's in play.
-  claim before coach.advice(nest, _) { command is not :hint | :why or nest == (old @game).nest }
+  // Only `quiz` starts a quiz, or changes what the last one missed.
+  claim if in_game and command is :quiz(questions) { @answers_quiz(questions) }
+  claim if in_game and command is not :quiz(_) { @quiz == old @quiz }
 
-  // Asking changes nothing, not even the nests and replies that a seed will bring.
-  claim if is_question(command) { @is_unchanged(old self) }
+  // Asking changes nothing outside a quiz, not even the nests and replies that a seed will bring.
+  claim if is_question(command) or command is :stop { @is_unchanged(old self) }
+
+  if @quiz.is_running() and is_for_quiz(command) { return @obey_in_quiz(command) }
 
   if command is :crack(_) | :hint | :why and @game.winner() is not none {
     // Any attempt is a foul by now, since a legal one would name a crack.
@@ -143,7 +169,9 @@ pub fn Session.obey(edit self, command: Command) {
     :list_handicaps => @list_handicaps()
     :take_handicap(number) => @take_handicap(number)
     :undo => @undo()
+    :quiz(questions) => @start_quiz(questions)
     :sheet(:own(nests)) => Console.print(sheet.write(nests, edit @worths))
+    :stop => Console.print("There's no quiz to stop.")
     :rules => Console.print(rules)
     :help => Console.print(help)
     :quit => Console.print("Goodbye!")

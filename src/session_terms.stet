@@ -41,13 +41,14 @@ spec fn forgets_handicap(command: Command) -> Bool {
 
 spec fn is_hens(seat: Seat, opponent: Opponent) -> Bool { seat is :two and opponent is not :friend }
 
-// Only the worths may differ, and those are proved right whatever they remember.
+spec fn Session.keeps_game(self, before: Session) -> Bool {
+  @game == before.game and @in_force == before.in_force and @opponent == before.opponent
+}
+
+// This leaves out the quiz, which has claims of its own, and the worths, which are proved right
+// whatever they remember.
 spec fn Session.is_unchanged(self, before: Session) -> Bool {
-  @game == before.game
-    and @in_force == before.in_force
-    and @opponent == before.opponent
-    and @level == before.level
-    and identical(@rng, before.rng)
+  @keeps_game(before) and @level == before.level and identical(@rng, before.rng)
 }
 
 // The game stands at this position, or one crack later if the Hen had a crack to make there.
@@ -109,15 +110,18 @@ spec fn Session.answers_undo(self, before: Session) -> Bool {
     and @goes_on_from(turns[..at], undone.nest, undone.seat)
 }
 
+spec fn is_legal(nest: [Egg], attempt: Attempt) -> Bool {
+  product = attempt.a * attempt.b
+  attempt.a > 1
+    and attempt.b > 1
+    and (attempt.egg is none or attempt.egg == product)
+    and any egg in nest { egg == product }
+}
+
 // A legal attempt is played with just its two factors, and a foul changes nothing.
 spec fn Session.answers_attempt(self, before: Session, attempt: Attempt) -> Bool {
   was = before.game
-  product = attempt.a * attempt.b
-  is_legal = attempt.a > 1
-    and attempt.b > 1
-    and (attempt.egg is none or attempt.egg == product)
-    and any egg in was.nest { egg == product }
-  if not is_legal { return @is_unchanged(before) }
+  if not is_legal(was.nest, attempt) { return @is_unchanged(before) }
 
   @game.turns.get(was.turns.size) is some(turn)
     and turn.seat == was.to_move
@@ -150,3 +154,27 @@ spec fn Session.starts(self, offer: Offer, helped: Seat) -> Bool {
 }
 
 spec fn is_missed_by(turn: Turn, seat: Seat) -> Bool { turn.seat == seat and is_slip(turn) }
+
+spec fn Session.answers_quiz(self, questions: Questions) -> Bool {
+  :own(nests) = questions
+  @quiz.is_fresh() and @quiz.nests() == nests
+}
+
+// Only an answer, `hint`, `why` and `stop` change a running quiz, and they change nothing else.
+spec fn Session.answers_in_quiz(self, before: Session, command: Command) -> Bool {
+  was = before.quiz
+  asked = was.questions.get(was.at) else return false
+  @is_unchanged(before) and match command {
+    :crack(attempt) if is_legal(asked.nest, attempt) => Crack.of(
+      attempt.a * attempt.b,
+      attempt.a,
+      attempt.b,
+    ) is some(crack) and @quiz.records(was, :crack(crack))
+    :second => @quiz.records(was, :second)
+    :hint | :why => @quiz.at == was.at
+      and @quiz.questions
+        == was.questions.with_item_at(was.at, Question { ..asked, had_help: true })
+    :stop => not @quiz.is_running() and @quiz.questions == was.questions
+    else => @quiz == was
+  }
+}

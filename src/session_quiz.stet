@@ -1,0 +1,63 @@
+// How a Session runs a quiz, while its game waits.
+part of session
+
+fn Session.start_quiz(edit self, questions: Questions) {
+  :own(nests) = questions
+  @quiz = Quiz.new(nests)
+  @show_quiz()
+}
+
+// Whether a running quiz answers the command. The others work as ever.
+fn is_for_quiz(command: Command) -> Bool { command is not :tree(_, _) | :rules | :help | :quit }
+
+fn Session.obey_in_quiz(edit self, command: Command) {
+  proved require @quiz.is_running()
+  claim @answers_in_quiz(old self, command)
+
+  match command {
+    :crack(attempt) => {
+      crack = game.referee(@quiz.nest(), attempt) catch foul {
+        return Console.print(foul_text(foul, attempt))
+      }
+
+      @answer_question(:crack(crack))
+    }
+    :second => @answer_question(:second)
+    :hint => {
+      @quiz.forfeit_point()
+      Console.print(coach.hint(@quiz.nest(), edit @worths))
+    }
+    :why => {
+      @quiz.forfeit_point()
+      Console.print(coach.explain(@quiz.nest(), edit @worths))
+    }
+    :look => @show_quiz()
+    :stop => {
+      @quiz.stop()
+      @show_quiz()
+    }
+    else => Console.print("Finish the quiz first, or type stop.")
+  }
+}
+
+fn Session.answer_question(edit self, answer: Answer) {
+  proved require @quiz.is_running() and if answer is :crack(crack) { @quiz.nest().has(crack.egg) }
+
+  Console.print(@quiz.mark(answer, edit @worths).remark())
+  @show_quiz()
+}
+
+// Asks the question, or if there's none left, gives the score and goes back to the game.
+fn Session.show_quiz(edit self) {
+  total = @quiz.questions.size
+  if @quiz.is_running() {
+    Console.print("Question {@quiz.at + 1} of {total}: {wording.nest(@quiz.nest())}")
+    return Console.print("Crack an egg to win, or type second.")
+  }
+
+  score = @quiz.score()
+  Console.print("Score: {score} of {total}.")
+  if score < total { Console.print("Type quiz missed to retry {total - score}.") }
+  Console.print("Back to your game.")
+  @show()
+}
