@@ -24,7 +24,7 @@ claim every opponent: Opponent {
 claim Opponent.friend.strength is none
 
 // Which nests a quiz or a sheet asks about.
-pub type Questions = own(List<List<Egg>>)
+pub type Questions = own(List<List<Egg>>) | missed
 
 pub type Command =
   | crack(Attempt)
@@ -160,6 +160,7 @@ fn parse_level(words: [Str]) -> Level? {
 fn parse_questions(line: Str, name: Str) -> Questions {
   if has_thousands_comma(line) { fail Mistake.comma }
   rest = line.trim_chars(separators).trim_prefix(name)
+  if words_in(rest) is ["missed"] { return :missed }
   :own(rest.split('/').map(text => parse_question(text)))
 }
 

@@ -595,3 +595,148 @@ test "a quiz in a game between friends leaves the turn as it was" with scenarios
       """
   })
 }
+
+test "a quiz marks each answer, and its missed questions can be retried" with scenarios {
+  with_game(() => {
+    lines: List<Str> = [
+      "quiz 80 66 / 6 6 / 12 30 / 80 66 / 6 6 7",
+      "16 x 5",
+      "second",
+      "6 x 2",
+      "second",
+      "3 x 2",
+      "quiz missed",
+      "15 x 2",
+      "11 x 6",
+      "second",
+      "quiz missed",
+    ]
+    expect answers(lines) == """
+      Question 1 of 5: (66) (80)
+      Crack an egg to win, or type second.
+      Right!
+      Question 2 of 5: (6) (6)
+      Crack an egg to win, or type second.
+      Right!
+      Question 3 of 5: (12) (30)
+      Crack an egg to win, or type second.
+      Not quite: the reply 30 = 5 x 6 beats that. 30 = 2 x 15 wins.
+      Question 4 of 5: (66) (80)
+      Crack an egg to win, or type second.
+      Not quite: 66 = 6 x 11 wins.
+      Question 5 of 5: (6) (6)   primes: 7
+      Crack an egg to win, or type second.
+      Not quite: the reply 4 = 2 x 2 beats that. Go second.
+      Score: 2 of 5.
+      Type quiz missed to retry 3.
+      Back to your game.
+        Nest: (6) (12)
+      Your turn.
+      Question 1 of 3: (12) (30)
+      Crack an egg to win, or type second.
+      Right!
+      Question 2 of 3: (66) (80)
+      Crack an egg to win, or type second.
+      Right!
+      Question 3 of 3: (6) (6)   primes: 7
+      Crack an egg to win, or type second.
+      Right!
+      Score: 3 of 3.
+      Back to your game.
+        Nest: (6) (12)
+      Your turn.
+      There's nothing to retry.
+      """
+  })
+}
+
+test "hint and why forfeit a point, and fouls, slips and trees are free" with scenarios {
+  with_game(() => {
+    lines: List<Str> = [
+      "quiz 12 30/6 6/12", "hint", "look", "15 x 2", "why", "second", "1 x 12", "2 x 3", "oops",
+      "tree 12 1", "6 x 2", "sheet missed",
+    ]
+    expect answers(lines) == """
+      Question 1 of 3: (12) (30)
+      Crack an egg to win, or type second.
+      There's a winning way to crack 30. Type why to see it.
+      Question 1 of 3: (12) (30)
+      Crack an egg to win, or type second.
+      Right, with help.
+      Question 2 of 3: (6) (6)
+      Crack an egg to win, or type second.
+      Each egg has a worth, paid in tokens of 1, 2, 4 and so on. Primes are worth 0.
+        (6) is worth 0: no tokens
+        (6) is worth 0: no tokens
+      Equal tokens cancel in pairs, which leaves no tokens.
+      Whatever you crack will leave a token over, and a perfect player will pair
+      them up again each turn, and so crack last.
+      Right, with help.
+      Question 3 of 3: (12)
+      Crack an egg to win, or type second.
+      Both factors have to be above one.
+      2 x 3 is 6, and there's no 6 in the nest.
+      I don't know that one. Type a crack, like 3 x 4, or help.
+      (12) worth 2
+      ├─ 2 x 6 hatches 3 and 7, leaving 0
+      └─ 3 x 4 hatches 4 and 5, leaving 1
+         └─ (4) worth 1 ...
+      A crack leaves the worth of its two chicks, once equal tokens have cancelled.
+      The cracks of 12 leave 0, 1.
+      Counting from 0, the first number missing is 2, so that's its worth.
+      To open the eggs marked ..., type tree 12 2.
+      Right!
+      Score: 1 of 3.
+      Type quiz missed to retry 2.
+      Back to your game.
+        Nest: (6) (12)
+      Your turn.
+      For each nest, write a winning crack, or second if there's none.
+      1. (12) (30)
+      2. (6) (6)
+
+      Answer key
+      1. 30 = 2 x 15
+      2. second
+      To take it here, type quiz 12 30 / 6 6
+      """
+  })
+}
+
+test "a sheet starts nothing" with scenarios {
+  with_game(() => {
+    lines: List<Str> = [
+      "sheet 9 15 / 6 6",
+      "sheet 80 66/12 12 7 12/18 7 8 / 9 4",
+      "quiz missed",
+      "sheet missed",
+      "look",
+    ]
+    expect answers(lines) == """
+      For each nest, write a winning crack, or second if there's none.
+      1. (9) (15)
+      2. (6) (6)
+
+      Answer key
+      1. 9 = 3 x 3, 15 = 3 x 5
+      2. second
+      To take it here, type quiz 9 15 / 6 6
+      For each nest, write a winning crack, or second if there's none.
+      1. (66) (80)
+      2. (12) (12) (12)   primes: 7
+      3. (8) (18)   primes: 7
+      4. (4) (9)
+
+      Answer key
+      1. 66 = 6 x 11, 80 = 2 x 40, 80 = 5 x 16
+      2. 12 = 2 x 6
+      3. 8 = 2 x 4, 18 = 2 x 9, 18 = 3 x 6
+      4. second
+      To take it here, type quiz 66 80 / 7 12 12 12 / 7 8 18 / 4 9
+      There's nothing to retry.
+      There's nothing to retry.
+        Nest: (6) (12)
+      Your turn.
+      """
+  })
+}

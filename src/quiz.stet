@@ -141,10 +141,14 @@ pub fn Quiz.score(self) -> Int {
 }
 
 // The nests of the questions that scored no point, answered or not.
-pub fn Quiz.missed(self) -> List<List<Egg>> {
-  claim result == @questions
+pub spec fn Quiz.unscored(self) -> [List<Egg>] {
+  @questions
     .filter(question => question.had_help or not question.is_right)
     .map(question => question.nest)
+}
+
+pub fn Quiz.missed(self) -> List<List<Egg>> {
+  claim result == @unscored()
 
   // No question goes missing between the score and the retry.
   claim result.size + @score() == @questions.size

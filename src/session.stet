@@ -126,7 +126,7 @@ pub fn Session.obey(edit self, command: Command) {
   }
 
   // Only `quiz` starts a quiz, or changes what the last one missed.
-  claim if in_game and command is :quiz(questions) { @answers_quiz(questions) }
+  claim if in_game and command is :quiz(questions) { @answers_quiz(old self, questions) }
   claim if in_game and command is not :quiz(_) { @quiz == old @quiz }
 
   // Asking changes nothing outside a quiz, not even the nests and replies that a seed will bring.
@@ -170,7 +170,7 @@ pub fn Session.obey(edit self, command: Command) {
     :take_handicap(number) => @take_handicap(number)
     :undo => @undo()
     :quiz(questions) => @start_quiz(questions)
-    :sheet(:own(nests)) => Console.print(sheet.write(nests, edit @worths))
+    :sheet(questions) => @print_sheet(questions)
     :stop => Console.print("There's no quiz to stop.")
     :rules => Console.print(rules)
     :help => Console.print(help)

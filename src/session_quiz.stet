@@ -1,10 +1,30 @@
 // How a Session runs a quiz, while its game waits.
 part of session
 
+const nothing_to_retry = "There's nothing to retry."
+
 fn Session.start_quiz(edit self, questions: Questions) {
-  :own(nests) = questions
+  claim @answers_quiz(old self, questions)
+
+  nests = @nests_for(questions)
+  if nests.is_empty() { return Console.print(nothing_to_retry) }
   @quiz = Quiz.new(nests)
   @show_quiz()
+}
+
+fn Session.print_sheet(edit self, questions: Questions) {
+  claim before sheet.write(nests, _) { (old self).asks(questions, nests) }
+
+  nests = @nests_for(questions)
+  if nests.is_empty() { return Console.print(nothing_to_retry) }
+  Console.print(sheet.write(nests, edit @worths))
+}
+
+fn Session.nests_for(self, questions: Questions) -> List<List<Egg>> {
+  match questions {
+    :own(nests) => nests
+    :missed => @quiz.missed()
+  }
 }
 
 // Whether a running quiz answers the command. The others work as ever.

@@ -155,9 +155,17 @@ spec fn Session.starts(self, offer: Offer, helped: Seat) -> Bool {
 
 spec fn is_missed_by(turn: Turn, seat: Seat) -> Bool { turn.seat == seat and is_slip(turn) }
 
-spec fn Session.answers_quiz(self, questions: Questions) -> Bool {
-  :own(nests) = questions
-  @quiz.is_fresh() and @quiz.nests() == nests
+spec fn Session.asks(self, questions: Questions, nests: [List<Egg>]) -> Bool {
+  match questions {
+    :own(typed) => nests == typed
+    :missed => nests == @quiz.unscored()
+  }
+}
+
+// A quiz starts with no points and no help. With nothing to ask, the last one is kept.
+spec fn Session.answers_quiz(self, before: Session, questions: Questions) -> Bool {
+  if before.asks(questions, []) { return @quiz == before.quiz }
+  @quiz.is_fresh() and before.asks(questions, @quiz.nests())
 }
 
 // Only an answer, `hint`, `why` and `stop` change a running quiz, and they change nothing else.
