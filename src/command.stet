@@ -24,7 +24,7 @@ claim every opponent: Opponent {
 claim Opponent.friend.strength is none
 
 // Which nests a quiz or a sheet asks about.
-pub type Questions = own(List<List<Egg>>) | missed
+pub type Questions = dealt(Level?) | own(List<List<Egg>>) | missed
 
 pub type Command =
   | crack(Attempt)
@@ -160,8 +160,12 @@ fn parse_level(words: [Str]) -> Level? {
 fn parse_questions(line: Str, name: Str) -> Questions {
   if has_thousands_comma(line) { fail Mistake.comma }
   rest = line.trim_chars(separators).trim_prefix(name)
-  if words_in(rest) is ["missed"] { return :missed }
-  :own(rest.split('/').map(text => parse_question(text)))
+  if rest.bytes.any(byte => byte.is_digit() or byte == '/') {
+    return :own(rest.split('/').map(text => parse_question(text)))
+  }
+
+  words = words_in(rest)
+  if words is ["missed"] { :missed } else { :dealt(parse_level(words)) }
 }
 
 // The eggs are sorted, so that the coach recommends the same crack as the key lists first.

@@ -104,6 +104,15 @@ test "slashes part a sheet's nests, with or without spaces" {
   expect parse("nest 12 / 6") fails :egg
 }
 
+test "a quiz or a sheet with no digit or slash names a level, or the missed questions" {
+  (words, questions) =
+    each(("", Questions.dealt(none)), (" Hard", :dealt(:hard)), (",missed", :missed))
+  expect parse("quiz{words}") == :quiz(questions)
+  expect parse("sheet{words}") == :sheet(questions)
+  expect parse(each("quiz missed hard", "sheet easy missed", "quiz quiz")) fails :level
+  expect parse(each("quiz missed 3", "sheet easy / hard")) fails :egg
+}
+
 test "the leftmost bad nest decides the complaint" {
   bad_nests = [
     ("", Mistake.empty_nest),

@@ -66,8 +66,37 @@ pub fn mystery(level: Level, edit worths: Worths, edit rng: Rng) -> List<Egg> {
   claim suits(level, result)
 
   if rng.chance(0.5) { return winnable(level, edit worths, edit rng) }
+  unwinnable(level, edit worths, edit rng)
+}
+
+fn unwinnable(level: Level, edit worths: Worths, edit rng: Rng) -> List<Egg> {
+  claim suits(level, result) and not eggs.can_win(result)
+
   loop {
     nest = random_nest(level, edit rng)
     if not worths.can_win(nest) { return nest }
   }
+}
+
+// Ten different nests of the level: five that `new` could deal, and five that no crack wins. Their
+// eggs are sorted, so two nests can't differ only in order.
+pub spec fn is_fair_quiz(level: Level, nests: [List<Egg>]) -> Bool {
+  nests.size == 10
+    and nests.count(nest => eggs.can_win(nest)) == 5
+    and every nest in nests { nests.count_of(nest) == 1 and is_fair_question(level, nest) }
+}
+
+spec fn is_fair_question(level: Level, nest: [Egg]) -> Bool {
+  suits(level, nest) and nest.is_sorted() and if eggs.can_win(nest) { is_no_free_win(nest) }
+}
+
+// There are enough nests to draw from: even the easy level has 16 of one kind and 17 of the other.
+pub fn quiz(level: Level, edit worths: Worths, edit rng: Rng) -> List<List<Egg>> {
+  claim is_fair_quiz(level, result)
+
+  var nests = List<List<Egg>>()
+  while nests.size < 5 { nests.push_unique(winnable(level, edit worths, edit rng)) }
+  while nests.size < 10 { nests.push_unique(unwinnable(level, edit worths, edit rng)) }
+  rng.shuffle(edit nests)
+  nests
 }

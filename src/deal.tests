@@ -53,3 +53,26 @@ test "each level deals its own number of eggs, from all of its tables and no oth
 
   expect dealt.keys().sorted() == products.keys().sorted()
 }
+
+test "a quiz has ten different nests, and five of them can be won" (level: Level, seed: u32) {
+  var worths = Worths.new(), rng = random.new(seed), wins = 0
+  nests = quiz(level, edit worths, edit rng)
+  for nest in nests {
+    expect nest.size == level.egg_count
+    if worths.can_win(nest) { wins += 1 }
+  }
+
+  expect nests.size == 10 and Set.of(nests.map(nest => nest.sorted())).size == 10 and wins == 5
+}
+
+test "a question's place in a quiz doesn't give its answer away" {
+  var worths = Worths.new(), rng = random.new(1), wins = [0; 10]
+  level = each(Level.all)
+  for _ in 0..200 {
+    for at, nest in quiz(level, edit worths, edit rng) {
+      if worths.can_win(nest) { wins[at] += 1 }
+    }
+  }
+
+  expect wins.all(count => 75 <= count <= 125)
+}

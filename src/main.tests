@@ -740,3 +740,150 @@ test "a sheet starts nothing" with scenarios {
       """
   })
 }
+
+test "a quiz refuses the commands of the game, and stop keeps the rest for a retry" with scenarios {
+  with_game(() => {
+    lines: List<Str> = [
+      "nest 6 6",
+      "handicap 4",
+      "quiz 9 15 / 4 9 / 16 24",
+      "5 x 3",
+      "undo",
+      "again",
+      "new hard",
+      "mystery",
+      "nest 12",
+      "opponent friend",
+      "handicap",
+      "handicap 1",
+      "review",
+      "quiz",
+      "sheet 12",
+      "stop",
+      "stop",
+      "review",
+      "again",
+      "sheet 4",
+      "quiz missed",
+      "stop",
+    ]
+    expect answers(lines) == """
+        Nest: (6) (6)
+      Your turn.
+      Go second: every first crack has a winning reply.
+        Nest: (6) (6)
+      The Hen cracked 6 = 2 x 3, and out came 3 and 4.
+        Nest: (4) (6)   primes: 3
+      Your turn.
+      Question 1 of 3: (9) (15)
+      Crack an egg to win, or type second.
+      Right!
+      Question 2 of 3: (4) (9)
+      Crack an egg to win, or type second.
+      Finish the quiz first, or type stop.
+      Finish the quiz first, or type stop.
+      Finish the quiz first, or type stop.
+      Finish the quiz first, or type stop.
+      Finish the quiz first, or type stop.
+      Finish the quiz first, or type stop.
+      Finish the quiz first, or type stop.
+      Finish the quiz first, or type stop.
+      Finish the quiz first, or type stop.
+      Finish the quiz first, or type stop.
+      Finish the quiz first, or type stop.
+      Score: 1 of 3.
+      Type quiz missed to retry 2.
+      Back to your game.
+        Nest: (4) (6)   primes: 3
+      Your turn.
+      There's no quiz to stop.
+      1. (6) (6)
+         The Hen cracked 6 = 2 x 3: no crack would have won
+        Nest: (6) (6)
+      The Hen cracked 6 = 2 x 3, and out came 3 and 4.
+        Nest: (4) (6)   primes: 3
+      Your turn.
+      For each nest, write a winning crack, or second if there's none.
+      1. (4)
+
+      Answer key
+      1. 4 = 2 x 2
+      To take it here, type quiz 4
+      Question 1 of 2: (4) (9)
+      Crack an egg to win, or type second.
+      Score: 0 of 2.
+      Type quiz missed to retry 2.
+      Back to your game.
+        Nest: (4) (6)   primes: 3
+      Your turn.
+      """
+  })
+}
+
+test "a bad quiz or sheet line is explained" with scenarios {
+  with_game(() => {
+    lines: List<Str> = [
+      "quiz 1 / 2,048",
+      "sheet 12 / 2,048",
+      "quiz 12 / 1000000000000",
+      "quiz 12 / 1 / 7",
+      "quiz 12 / 7 / 1",
+      "quiz 12 /",
+      "sheet 12 // 1",
+      "quiz /",
+      "quiz hard 5",
+      "quiz tricky",
+      "sheet easy hard",
+      "stop",
+      "look",
+    ]
+    expect answers(lines) == """
+      Write numbers without commas, like 2048, and put spaces between them.
+      Write numbers without commas, like 2048, and put spaces between them.
+      The largest egg is 999999999999.
+      An egg is a whole number from 2 up, like 12.
+      Primes can't be cracked, so a nest needs some other egg too.
+      Put a nest on each side of every slash.
+      Put a nest on each side of every slash.
+      Put a nest on each side of every slash.
+      An egg is a whole number from 2 up, like 12.
+      The levels are easy, medium and hard.
+      The levels are easy, medium and hard.
+      There's no quiz to stop.
+        Nest: (6) (12)
+      Your turn.
+      """
+  })
+}
+
+test "quizzes and sheets share their level with new" with scenarios {
+  (level, egg_count) = each(("easy", 2), ("hard", 4))
+  with_game(() => {
+    for earlier in [
+      "new {level}",
+      "quiz {level}\nnew medium\nsheet medium\nstop",
+      "sheet {level}",
+    ] {
+      for (asked, nest_count) in [("new", 1), ("quiz", 1), ("sheet", 10)] {
+        expect model.eggs_in(answer([earlier, asked], "--level medium")).size
+          == nest_count * egg_count
+      }
+    }
+  })
+}
+
+test "a dealt sheet's key scores full marks in the quiz that its last line starts" with scenarios {
+  level = each(Level.all)
+  with_game(() => {
+    printed = answer(["sheet {level.name}"])
+    lines = printed.lines()
+    typed = [lines[23].trim_prefix("To take it here, type ")]
+      + lines[13..23].map(line => line.cut(',').0[3..])
+    taken = answers(typed)
+    for at, line in lines[1..11] {
+      expect taken.contains("Question {at + 1} of 10: {line[3..].trim()}\n")
+    }
+
+    expect lines.size == 24 and taken.contains("Score: 10 of 10.\nBack to your game.")
+  })
+}

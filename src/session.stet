@@ -95,12 +95,7 @@ pub fn Session.obey(edit self, command: Command) {
 
   spec in_game = not in_quiz
   claim @opponent == if in_game and command is :opponent(asked) { asked } else { old @opponent }
-  claim @level
-    == if in_game and command is :new(some(asked)) | :mystery(some(asked)) {
-      asked
-    } else {
-      old @level
-    }
+  claim @level == if in_game and level_named(command) is some(asked) { asked } else { old @level }
 
   claim if in_game and command is :new(_) { @has_winnable_deal() }
   claim if in_game and command is :mystery(_) { @has_mystery_deal() }

@@ -20,8 +20,14 @@ fn Session.print_sheet(edit self, questions: Questions) {
   Console.print(sheet.write(nests, edit @worths))
 }
 
-fn Session.nests_for(self, questions: Questions) -> List<List<Egg>> {
+fn Session.nests_for(edit self, questions: Questions) -> List<List<Egg>> {
+  claim (old self).asks(questions, result)
+
   match questions {
+    :dealt(level) => {
+      @level = level else @level
+      deal.quiz(@level, edit @worths, edit @rng)
+    }
     :own(nests) => nests
     :missed => @quiz.missed()
   }

@@ -34,6 +34,13 @@ spec fn is_question(command: Command) -> Bool {
   command is :look | :hint | :why | :tree(_, _) | :review | :list_handicaps | :rules | :help | :quit
 }
 
+spec fn level_named(command: Command) -> Level? {
+  match command {
+    :new(level) | :mystery(level) | :quiz(:dealt(level)) | :sheet(:dealt(level)) => level
+    else => none
+  }
+}
+
 spec fn forgets_handicap(command: Command) -> Bool {
   command is :new(_) | :mystery(_) | :opponent(_)
     or (command is :nest(nest) and eggs.can_crack(nest))
@@ -157,6 +164,7 @@ spec fn is_missed_by(turn: Turn, seat: Seat) -> Bool { turn.seat == seat and is_
 
 spec fn Session.asks(self, questions: Questions, nests: [List<Egg>]) -> Bool {
   match questions {
+    :dealt(level) => deal.is_fair_quiz(level else @level, nests)
     :own(typed) => nests == typed
     :missed => nests == @quiz.unscored()
   }
