@@ -13,7 +13,11 @@ type Sitting {
   nest: List<Int> = [],
   player: Player = 1,
   played: List<Played> = [],
-  tilt: Tilt? = none,  // The handicap that's in force.
+  tilt: Tilt? = none,            // The handicap that's in force.
+  to_ask: List<List<Int>> = [],  // What's left of the quiz, from the question that's showing.
+  is_helped: Bool = false,
+  points: Int = 0,
+  missed: List<List<Int>> = [],
   seen: Map<List<Int>, Bool> = Map(),
   screen: List<Text> = [],  // What the game printed that the model hasn't accounted for yet.
 }
@@ -130,7 +134,13 @@ fn Sitting.expect_crack(edit self, a: Int, b: Int) {
     @expect_line(@news_of(move))
     @play(move)
     @expect_status()
-  } else if not @nest.has(a * b) {
+  } else {
+    @expect_foul(@nest, a, b)
+  }
+}
+
+fn Sitting.expect_foul(edit self, nest: [Int], a: Int, b: Int) {
+  if not nest.has(a * b) {
     @expect_line("{a} x {b} is {a * b}, and there's no {a * b} in the nest.")
   } else if model.has_factors(a * b) {
     @expect_line("Both factors have to be above one.")
@@ -160,9 +170,9 @@ fn Sitting.expect_undo(edit self) {
   }
 }
 
-fn Sitting.expect_advice(edit self, is_hint: Bool) {
-  if @is_over() { return @expect_line(game_over) }
-  winning = model.winning_moves(@nest, edit @seen)
+fn Sitting.expect_advice(edit self, nest: [Int], is_hint: Bool) {
+  if model.moves(nest).is_empty() { return @expect_line(game_over) }
+  winning = model.winning_moves(nest, edit @seen)
   advice = @next_line()
   if winning.is_empty() {
     expect advice.contains(if is_hint { "No crack wins" } else { "Whatever you crack" })
@@ -215,6 +225,81 @@ fn Sitting.expect_handicap(edit self, number: Int?) {
   }
 }
 
+fn Sitting.expect_quiz(edit self, nests: [List<Int>]) {
+  if nests.is_empty() { return @expect_line("There's nothing to retry.") }
+  @to_ask = nests.map(nest => nest.sorted())
+  @points = 0
+  @missed.clear()
+  @expect_question()
+}
+
+fn Sitting.expect_question(edit self) {
+  done = @points + @missed.size
+  if @to_ask.first() is some(nest) {
+    @expect_line("Question {done + 1} of {done + @to_ask.size}: {model.shown(nest)}")
+    return @expect_line("Crack an egg to win, or type second.")
+  }
+
+  @expect_line("Score: {@points} of {done}.")
+  if not @missed.is_empty() { @expect_line("Type quiz missed to retry {@missed.size}.") }
+  @expect_line("Back to your game.")
+  @expect_status()
+}
+
+// With no move, the answer is `second`.
+fn Sitting.expect_mark(edit self, answer: Move?) {
+  nest = @to_ask.remove(0)
+  winning = model.winning_moves(nest, edit @seen)
+  is_right = if answer is some(move) { winning.has(move) } else { winning.is_empty() }
+  advice = if winning.first() is some(move) { "{equation(move)} wins." } else { "Go second." }
+  if is_right {
+    @expect_line(if @is_helped { "Right, with help." } else { "Right!" })
+  } else if answer is some(move) {
+    replies = model.winning_moves(model.after(nest, move), edit @seen)
+    @expect_line("Not quite: the reply {equation(replies[0])} beats that. {advice}")
+  } else {
+    @expect_line("Not quite: {advice}")
+  }
+
+  if is_right and not @is_helped { @points += 1 } else { @missed.push(nest) }
+  @is_helped = false
+  @expect_question()
+}
+
+fn Sitting.expect_in_quiz(edit self, line: Str) {
+  nest = copy @to_ask[0]
+  match line.words().list() {
+    [first, "x", second] => {
+      (a, b) = (number(first), number(second))
+      move = Move { small: min(a, b), large: max(a, b) }
+      if model.moves(nest).has(move) { @expect_mark(move) } else { @expect_foul(nest, a, b) }
+    }
+    ["second"] => @expect_mark(none)
+    ["hint" | "why"] => {
+      @is_helped = true
+      @expect_advice(nest, is_hint: line == "hint")
+    }
+    ["look"] => @expect_question()
+    ["stop"] => {
+      @missed.append(replace(edit @to_ask, []))
+      @is_helped = false
+      @expect_question()
+    }
+    else => @expect_line("Finish the quiz first, or type stop.")
+  }
+}
+
+fn Sitting.expect_sheet(edit self, nests: [List<Int>]) {
+  if nests.is_empty() { return @expect_line("There's nothing to retry.") }
+  lines = @next_line().lines().map(line => copy line)
+  expect lines.size == 2 * nests.size + 4
+  for at, nest in nests {
+    key = model.winning_moves(nest, edit @seen).map(move => equation(move)).join(", ")
+    expect lines[1 + at] == "{at + 1}. {model.shown(nest)}"
+    expect lines[3 + nests.size + at] == "{at + 1}. {if key == "" { "second" } else { key }}"
+  }
+}
+
 table greeting(opponent: Str) -> Str {
   "sleepy"  => "is sleepy"
   "clever"  => "is clever"
@@ -224,6 +309,12 @@ table greeting(opponent: Str) -> Str {
 
 fn Sitting.expect_answer(edit self, line: Str) {
   match line.words().list() {
+    ["tree", "12"] => expect @next_line().starts_with("(12) worth 2")
+    ["rules"] => expect @next_line().starts_with("Take turns")
+    ["help"] => expect @next_line().starts_with("Play\n")
+    ["quiz", _, _, ..] if nests_in(line).any(nest => model.moves(nest).is_empty()) =>
+      expect @next_line().starts_with("Primes can't be cracked")
+    _ if not @to_ask.is_empty() => @expect_in_quiz(line)
     [a, "x", b] => @expect_crack(number(a), number(b))
     ["nest", a, b] => if model.moves([number(a), number(b)]).is_empty() {
       expect @next_line().starts_with("Primes can't be cracked")
@@ -242,14 +333,16 @@ fn Sitting.expect_answer(edit self, line: Str) {
     ["second"] => expect @next_line().starts_with("It's too late")
     ["undo"] => @expect_undo()
     ["look"] => @expect_status()
-    ["hint"] => @expect_advice(is_hint: true)
-    ["why"] => @expect_advice(is_hint: false)
+    ["hint"] => @expect_advice(@nest, is_hint: true)
+    ["why"] => @expect_advice(@nest, is_hint: false)
     ["review"] => @expect_review()
     ["handicap"] => @expect_handicap(none)
     ["handicap", taken] => @expect_handicap(number(taken))
-    ["tree", "12"] => expect @next_line().starts_with("(12) worth 2")
-    ["rules"] => expect @next_line().starts_with("Take turns")
-    ["help"] => expect @next_line().starts_with("Play\n")
+    ["quiz", "missed"] => @expect_quiz(@missed)
+    ["quiz", ..] => @expect_quiz(nests_in(line))
+    ["sheet", "missed"] => @expect_sheet(@missed)
+    ["sheet", egg] => @expect_sheet([[number(egg)]])
+    ["stop"] => @expect_line("There's no quiz to stop.")
     else => panic("the model knows every line that's typed")
   }
 
@@ -257,6 +350,10 @@ fn Sitting.expect_answer(edit self, line: Str) {
 }
 
 fn number(word: Str) -> Int { word.to_int() else panic("it's a number") }
+
+fn nests_in(line: Str) -> List<List<Int>> {
+  line.trim_prefix("quiz").split('/').map(nest => nest.words().map(egg => number(egg)))
+}
 
 // Legal cracks are typed often enough that many games are played to the end.
 fn Sitting.random_line(self, edit rng: Rng) -> Text {
@@ -303,7 +400,7 @@ fn start_both(opponent: Opponent, seed: Int) -> (Session, Sitting) {
 
 fn Sitting.type_into(edit self, edit session: Session, line: Str) {
   start = Console.print.calls.size
-  session.obey(command.parse(line))
+  session.obey(command.parse(line)) catch mistake { Console.print(mistake.advice) }
   @screen = printed_since(start)
   @expect_answer(line)
   @expect_honest_adverts(printed_since(start))
@@ -330,5 +427,41 @@ test "whatever follows a handicap, a rematch starts as the model says" (
       sitting.type_into(edit session, sitting.random_line(edit rng))
       if rng.chance(0.5) { sitting.type_into(edit session, "again") }
     }
+  }
+}
+
+fn Sitting.random_quiz_line(self, edit rng: Rng) -> Text {
+  if @to_ask.first() is some(nest)
+      and rng.chance(0.5)
+      and rng.choice(model.moves(nest)) is some(move) {
+    return "{move.large} x {move.small}"
+  }
+
+  nests = List.filled_by(rng.between(1, 4), _ => "{rng.between(2, 30)} {rng.between(2, 30)}")
+  lines: List<Text> = [
+    "quiz {nests.join(" / ")}",
+    "quiz missed",
+    "sheet missed",
+    "sheet 18",
+    "second",
+    "hint",
+    "stop",
+  ]
+  lines[rng.below(lines.size)]
+}
+
+test "games mixed with quizzes and sheets print what the model says" (
+  opponent: Opponent,
+  seed: u32,
+) {
+  var (session, sitting) = start_both(opponent, seed), rng = random.new(seed)
+  for _ in 0..150 {
+    line = if rng.chance(0.5) {
+      sitting.random_quiz_line(edit rng)
+    } else {
+      sitting.random_line(edit rng)
+    }
+
+    sitting.type_into(edit session, line)
   }
 }
