@@ -34,6 +34,7 @@ pub spec fn is_no_free_win(nest: [Egg]) -> Bool {
 // can't win just by copying the other player on a twin egg.
 fn random_nest(level: Level, edit rng: Rng) -> List<Egg> {
   claim suits(level, result)
+  claim result.is_sorted()
 
   var nest = List<Egg>()
   while nest.size < level.egg_count {
@@ -53,6 +54,7 @@ pub fn winnable(level: Level, edit worths: Worths, edit rng: Rng) -> List<Egg> {
   claim any crack: Crack { eggs.is_winning(result, crack) }
   claim is_no_free_win(result)
   claim suits(level, result)
+  claim result.is_sorted()
 
   loop {
     nest = random_nest(level, edit rng)
@@ -70,7 +72,7 @@ pub fn mystery(level: Level, edit worths: Worths, edit rng: Rng) -> List<Egg> {
 }
 
 fn unwinnable(level: Level, edit worths: Worths, edit rng: Rng) -> List<Egg> {
-  claim suits(level, result) and not eggs.can_win(result)
+  claim suits(level, result) and result.is_sorted() and not eggs.can_win(result)
 
   loop {
     nest = random_nest(level, edit rng)
@@ -83,7 +85,11 @@ fn unwinnable(level: Level, edit worths: Worths, edit rng: Rng) -> List<Egg> {
 pub spec fn is_fair_quiz(level: Level, nests: [List<Egg>]) -> Bool {
   nests.size == 10
     and nests.count(nest => eggs.can_win(nest)) == 5
-    and every nest in nests { nests.count_of(nest) == 1 and is_fair_question(level, nest) }
+    and are_fair_questions(level, nests)
+}
+
+spec fn are_fair_questions(level: Level, nests: [List<Egg>]) -> Bool {
+  every nest in nests { nests.count_of(nest) == 1 and is_fair_question(level, nest) }
 }
 
 spec fn is_fair_question(level: Level, nest: [Egg]) -> Bool {
@@ -95,8 +101,20 @@ pub fn quiz(level: Level, edit worths: Worths, edit rng: Rng) -> List<List<Egg>>
   claim is_fair_quiz(level, result)
 
   var nests = List<List<Egg>>()
-  while nests.size < 5 { nests.push_unique(winnable(level, edit worths, edit rng)) }
-  while nests.size < 10 { nests.push_unique(unwinnable(level, edit worths, edit rng)) }
+  while nests.size < 5 {
+    invariant nests.size <= 5 and nests.count(nest => eggs.can_win(nest)) == nests.size
+    invariant are_fair_questions(level, nests)
+
+    nests.push_unique(winnable(level, edit worths, edit rng))
+  }
+
+  while nests.size < 10 {
+    invariant nests.size <= 10 and nests.count(nest => eggs.can_win(nest)) == 5
+    invariant are_fair_questions(level, nests)
+
+    nests.push_unique(unwinnable(level, edit worths, edit rng))
+  }
+
   rng.shuffle(edit nests)
   nests
 }
