@@ -2,7 +2,7 @@
 
 A factoring duel for the terminal. Take turns to crack an egg into two factors above one. Both
 factors grow by one as they hatch, primes can't be cracked, and the last player to crack an egg
-wins. Play the Hen or a friend, and ask the coach why a crack wins.
+wins. Play the Hen or a friend, ask the coach why a crack wins, take a quiz or print a worksheet.
 
     stet build
     tmp/main [--opponent sleepy|clever|perfect|friend] [--level easy|medium|hard] [--seed N]
@@ -41,20 +41,61 @@ An egg's worth is its Sprague-Grundy value, and cancelling tokens is xor.
 | `tree 24`, `tree 24 3` | see an egg's hatching tree, two or three generations deep |
 | `review` | see each crack so far, and the wins that were missed |
 | `handicap`, `handicap 1` | list changes to the nest that favor you, or take one |
+| `quiz`, `quiz hard`, `quiz 12 30 / 6 6` | take a quiz on ten dealt nests, or on your own |
+| `quiz missed`, `stop` | retry the questions that scored no point, or end a quiz early |
+| `sheet`, `sheet hard`, `sheet 12 30 / 6 6`, `sheet missed` | print a worksheet with an answer key |
 | `rules`, `help`, `quit` | |
 
-An egg is a whole number from 2 to 999999999999. A `nest` or `tree` line with a larger one is
-refused. Even the largest takes under a second to work out, but a nest of a hundred that large takes
-about a minute for a hint and a handicap.
+An egg is a whole number from 2 to 999999999999. A `nest`, `tree`, `quiz` or `sheet` line with a
+larger one is refused. Even the largest takes under a second to work out, but a nest of a hundred
+that large takes about a minute for a hint and a handicap.
 
-Write numbers without commas. In a `nest` or `tree` line, a comma with a digit just before it and
+Write numbers without commas. In any of those lines, a comma with a digit just before it and
 exactly three digits just after it refuses the whole line, as in `nest 2,048` or `nest 12,144`.
 Other commas separate numbers, as in `nest 12,30`, `nest 12, 144` and `nest 12,1440`.
+
+## Quizzes and worksheets
+`quiz` deals ten different nests in a random order: five as `new` would, and five that no crack
+wins. It reads and remembers a level as `new` does. To set your own nests, put slashes between them.
+
+    > quiz 12 30 / 6 6
+    Question 1 of 2: (12) (30)
+    Crack an egg to win, or type second.
+    > 2 x 6
+    Not quite: the reply 30 = 5 x 6 beats that. 30 = 2 x 15 wins.
+    Question 2 of 2: (6) (6)
+    Crack an egg to win, or type second.
+    > second
+    Right!
+    Score: 1 of 2.
+    Type quiz missed to retry 1.
+    Back to your game.
+
+Any winning crack is right, and `second` is right when none wins. The Hen doesn't play. `hint` and
+`why` speak of the question's nest, and forfeit its point. Fouls and mistyped lines cost nothing,
+`look` repeats the question, and `tree`, `rules`, `help` and `quit` work as ever. Other commands are
+refused until the last answer or `stop` ends the quiz. The score is out of all its questions, and
+`quiz missed` asks those that scored no point, answered or not. You can take a quiz before, during
+or after a game, which waits as you left it.
+
+`sheet` takes the same words as `quiz`, but starts nothing, and doesn't change what `quiz missed`
+asks. Its key lists every winning crack.
+
+    > sheet 9 15 / 6 6
+    For each nest, write a winning crack, or second if there's none.
+    1. (9) (15)
+    2. (6) (6)
+
+    Answer key
+    1. 9 = 3 x 3, 15 = 3 x 5
+    2. second
+    To take it here, type quiz 9 15 / 6 6
 
 ## What's proved
 These hold for every nest, and after any order of commands. "Can win" means what the rules say,
 against any replies, and worths are proved to tell exactly that. The proofs start once a line has
-been read as a command, and stop at the state of the game, short of what's printed.
+been read as a command, and stop at the state of the game or the quiz, short of what's printed. Where
+a command is said to act on the game, that's when no quiz is running.
 
 **Cracks**
 - A crack is accepted just when its two factors are above one and their product is an egg in the
@@ -93,18 +134,33 @@ been read as a command, and stop at the state of the game, short of what's print
   accepted `nest`. Until then, `again` restarts its nest with the player whom it had start, and the
   player that it's for can win.
 
+**Quizzes and sheets**
+- An answer is marked right exactly when it wins. A key lists exactly the winning cracks, once each,
+  by egg and then by smaller factor, and has none just when `second` is right.
+- The crack and the reply that a mark names do win, and are the smallest egg's, with the smallest
+  factor. A mark tells you to go second only when no crack wins.
+- The score counts exactly the questions that were answered right without `hint` or `why`, and
+  `quiz missed` asks all the others, in order. Only a legal crack, `second`, `hint`, `why` and `stop`
+  change a running quiz. A sheet starts none, and doesn't change what was missed.
+- A quiz or a sheet leaves the game's nest, turn, cracks so far, opponent and handicap as they were.
+- A dealt quiz or sheet has ten different nests of the level that you name, or else the last one.
+  Five have a winning crack, with at most half of their cracks winning, and five have none. That's
+  checked on every deal: nests are drawn at random until enough pass.
+
 ## What's only tested
-- Reading the options and what you type, including which commas and eggs are refused, and that a
-  mistyped line changes nothing.
+- Reading the options and what you type, including which commas, eggs and quiz nests are refused,
+  and that a mistyped line changes nothing.
 - What's printed: the nest, whose turn it is, who won, why a crack was a foul, and the words and
   numbers in hints, reviews, handicaps, tokens and trees. That includes putting each friend's name
   beside their own count of missed wins.
+- How questions, marks, scores and sheets are printed, and that a sheet's last line starts the same
+  quiz.
 - Which handicaps are listed, and that `handicap 2` takes the one that's listed as 2 for the nest as
   it stands.
 - That the sleepy Hen never looks ahead, and that the clever one doesn't while an egg that can be
   cracked is above 20.
-- All that rests on chance: that a deal turns up at all, that mystery nests are balanced, that a Hen
-  picks among all the cracks that she may, and that a seed repeats a sitting.
+- All that rests on chance: that a deal turns up at all, that mystery nests are balanced, that a quiz
+  is shuffled, that a Hen picks among all the cracks that she may, and that a seed repeats a sitting.
 - That a few of the largest eggs, or a crowd of small ones, are answered quickly.
 - That the game doesn't crash. Overflow and indexes that aren't proved safe are checked as it runs.
 

@@ -887,3 +887,12 @@ test "a dealt sheet's key scores full marks in the quiz that its last line start
     expect lines.size == 24 and taken.contains("Score: 10 of 10.\nBack to your game.")
   })
 }
+
+test "help describes quizzes and sheets" with scenarios {
+  with_game(() => {
+    text = answer(["help"])
+    for usage in ["quiz [LEVEL]", "quiz 12 30 / 6 6", "quiz missed", "stop", "sheet ..."] {
+      expect text.contains("\n  {usage} ")
+    }
+  })
+}

@@ -40,6 +40,13 @@ const help = """
     tree 24 [DEPTH]   all that can hatch from an egg, and what it's worth
     review            every crack so far, and the wins that were missed
     handicap [N]      list changes to the nest that favor you, or take one
+  Test yourself
+    quiz [LEVEL]      ten nests: answer with a winning crack, or else second
+                      (hint and why forfeit that question's point)
+    quiz 12 30 / 6 6  a quiz of your own nests
+    quiz missed       retry the last quiz's questions that scored no point
+    stop              end the quiz, and go back to your game
+    sheet ...         a worksheet and answer key, from the same words as quiz
   rules, help, quit
   """
 
