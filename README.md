@@ -161,9 +161,10 @@ a command is said to act on the game, that's when no quiz is running.
   cracked is above 20.
 - All that rests on chance: that a deal turns up at all, that mystery nests are balanced, that a quiz
   is shuffled, that a Hen picks among all the cracks that she may, and that a seed repeats a sitting.
-- That a few of the largest eggs, or a crowd of small ones, are answered quickly.
+- That a few of the largest eggs, a crowd of small ones or a long quiz are answered quickly.
 - That the game doesn't crash. Overflow and indexes that aren't proved safe are checked as it runs.
 
 The tests compare with a plain search of the whole game. src/session.tests plays long random
 sittings against a model, line by line. test/duel.py plays 60 games against the built program, and
-test/crowd.py times it on a nest of 2,000 eggs, and on a few of the largest.
+test/crowd.py times it on a nest of 2,000 eggs, on a few of the largest, and on a quiz of 100,000
+questions.

@@ -20,13 +20,26 @@ cases = [
     (["tree 999999999999"], "(999999999999) worth "),
 ]
 
-for nest, (lines, expected) in itertools.product([crowded, largest], cases):
-    game = subprocess.run(
+
+def play(lines):
+    return subprocess.run(
         [os.environ["PROGRAM"], "--seed", "7"],
-        input="\n".join([nest, *lines]),
+        input="\n".join(lines),
         capture_output=True,
         text=True,
         check=True,
         timeout=20,
-    )
-    assert expected in game.stdout, lines
+    ).stdout
+
+
+for nest, (lines, expected) in itertools.product([crowded, largest], cases):
+    assert expected in play([nest, *lines]), lines
+
+for nest in [crowded, largest]:
+    key = play([nest.replace("nest", "sheet")]).splitlines()[-2]
+    answer = key.removeprefix("1. ").split(", ")[-1]
+    assert "Right, with help." in play([nest.replace("nest", "quiz"), "hint", "why", answer])
+
+# Each answer in a long quiz should take no longer than in a short one.
+printed = play(["quiz " + " / ".join(["12 / 6"] * 50_000), *["second"] * 100_000, "sheet missed"])
+assert "Score: 50000 of 100000." in printed and "\n50000. 12 = 2 x 6\n" in printed
