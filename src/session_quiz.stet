@@ -4,7 +4,7 @@ part of session
 const nothing_to_retry = "There's nothing to retry."
 
 fn Session.start_quiz(edit self, questions: Questions) {
-  claim @answers_quiz(old self, questions)
+  claim @answers_quiz(old self, questions) and @keeps_game(old self)
 
   nests = @nests_for(questions)
   if nests.is_empty() { return Console.print(nothing_to_retry) }
@@ -13,6 +13,7 @@ fn Session.start_quiz(edit self, questions: Questions) {
 }
 
 fn Session.print_sheet(edit self, questions: Questions) {
+  claim @keeps_game(old self)
   claim before sheet.write(nests, _) { (old self).asks(questions, nests) }
 
   nests = @nests_for(questions)
@@ -39,6 +40,7 @@ fn is_for_quiz(command: Command) -> Bool { command is not :tree(_, _) | :rules |
 fn Session.obey_in_quiz(edit self, command: Command) {
   proved require @quiz.is_running()
   claim @answers_in_quiz(old self, command)
+  claim if (old self).is_in_order() { @is_in_order() }
 
   match command {
     :crack(attempt) => {
