@@ -201,6 +201,7 @@ fn Session.is_human(self, seat: Seat) -> Bool { seat is :one or @opponent is :fr
 fn Session.deal_winnable(edit self) {
   claim @game.to_move is :one and eggs.can_win(@game.nest)
   claim @has_winnable_deal()
+  claim @in_force is none and @is_in_order()
 
   nest = deal.winnable(@level, edit @worths, edit @rng)
   Console.print("A new {@level.name} nest. It's winnable, if you find the right first crack.")
@@ -209,6 +210,7 @@ fn Session.deal_winnable(edit self) {
 
 fn Session.deal_mystery(edit self) {
   claim @has_mystery_deal()
+  claim @in_force is none and @is_in_order()
 
   nest = deal.mystery(@level, edit @worths, edit @rng)
   Console.print("A mystery nest. Crack an egg if you think it pays to go first, or type second.")
