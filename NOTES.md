@@ -1,11 +1,11 @@
 # Notes
 
 ## Open questions about the spec
-- **Does `sheet hard` change the level?** Here it does, since `sheet` takes the same words as `quiz`,
-  so the next `new` is hard too. The alternative is to use the level for that sheet alone.
-- **What does a bad `quiz` or `sheet` line get during a quiz?** Here it counts as mistyped, and is
-  explained, as `nest 1` and `new silly` are. That includes `quiz 7`, though `nest 7` is told to
-  finish the quiz first. The alternative is to say that to them all.
+- **Should the perfect Hen give up a win to make a table crack?** The ticket has every Hen make one
+  whenever the nest offers one, but SPEC.md says that at full strength she never lets a win slip
+  (rule 4). They clash when she can win and every table crack loses: in `nest 42`, only 2 x 21 wins,
+  and 6 x 7 loses. Here she keeps the win, in just those nests. The alternative is to drop that
+  promise from SPEC.md and from her opening line.
 
 ## Rules that must always hold
 1. Every crack uses two whole factors above one whose product is exactly the egg, and every such
@@ -24,6 +24,8 @@
 9. A quiz's answer is marked right exactly when it wins, which is exactly when a sheet's key lists it.
 10. A quiz's score counts exactly the questions that were answered right without `hint` or `why`.
 11. A quiz or a sheet never disturbs the game: its nest, turn, cracks so far, opponent and handicap.
+12. The tables guide only the Hen. A person may play any legal crack, and hints, `why`, trees,
+    reviews, handicaps, marks and answer keys treat all cracks alike.
 
 ## Other rules that a player would notice
 - A handicap is a small change to the nest (an egg taken out, an egg added, or the other player
@@ -36,10 +38,12 @@
 - A dealt nest has different eggs, each a product from the times tables: two eggs from the tables up
   to 5 when easy, three up to 9 when medium, and four up to 12 when hard. In a winnable one, at most
   half of the first cracks win. `new`, `mystery`, `quiz` and `sheet` share one level, and keep the
-  last that was named.
+  last that was named. So after `sheet hard`, the next `new` is hard too.
 - Twin eggs count once when cracks are counted, and so do 3 x 4 and 4 x 3.
-- The sleepy Hen cracks at random. The clever Hen does too, until no egg that can be cracked is
-  above 20, and then plays perfectly. Any Hen who can't win cracks at random.
+- A table crack has both factors 12 or less. When any egg in the nest offers one, the Hen makes one,
+  unless that would break rule 4. Otherwise she picks among all the cracks.
+- The sleepy Hen picks at random. The clever Hen does too, until no egg that can be cracked is above
+  20, even one with no table crack, and then plays perfectly. Any Hen who can't win picks at random.
 - A foul or a mistyped line is explained, and costs no turn. A thousands comma in a `nest`, `tree`,
   `quiz` or `sheet` line is reported ahead of any other complaint. Otherwise a `tree` line with too
   many words is told how to write one, whatever its numbers.
@@ -64,6 +68,8 @@
   same crack as its mark would.
 - A retry is a quiz of its own, so help that was taken before doesn't count against it, and the next
   `quiz missed` asks what the retry missed.
+- During a quiz, a bad `quiz` or `sheet` line counts as mistyped, and is explained, as `nest 1` and
+  `new silly` are. That includes `quiz 7`, though `nest 7` is told to finish the quiz first.
 - In a quiz, an empty line or a bare `nest` repeats the question, as `look` does. `quit` gives no
   score.
 - Dealing a quiz or a sheet draws on the seed, so later deals and the Hen's random picks may differ.
