@@ -8,6 +8,9 @@ pub type Strength = sleepy | clever | perfect
 // A clever Hen only looks ahead once no egg that can be cracked is larger than this.
 pub const clever_sight = 20
 
+// Students know their times tables up to this one.
+const last_table = 12
+
 fn looks_ahead(strength: Strength, legal: [Crack]) -> Bool {
   match strength {
     :sleepy => false
@@ -16,8 +19,15 @@ fn looks_ahead(strength: Strength, legal: [Crack]) -> Bool {
   }
 }
 
-// Returns none if there's nothing to crack. Among equally good cracks she picks at random, so that
-// a replayed nest can go another way.
+// Picks a crack from the times tables, or any of them if there's no such crack. She picks at
+// random, so that a replayed nest can go another way.
+fn pick(cracks: [Crack], edit rng: Rng) -> Crack? {
+  from_tables = cracks.filter(crack => crack.large <= last_table)
+  if from_tables.is_empty() { rng.choice(cracks) } else { rng.choice(from_tables) }
+}
+
+// Returns none if there's nothing to crack. A win that she sees comes before the times tables: with
+// 42, the perfect Hen plays 2 x 21, because 6 x 7 loses.
 pub fn choose(nest: [Egg], strength: Strength, edit worths: Worths, edit rng: Rng) -> Crack? {
   claim (result is not none) == any crack: Crack { nest.has(crack.egg) }
   claim if result is some(crack) { nest.has(crack.egg) }
@@ -40,8 +50,8 @@ pub fn choose(nest: [Egg], strength: Strength, edit worths: Worths, edit rng: Rn
 
   legal = eggs.legal_cracks(nest)
   if looks_ahead(strength, legal) {
-    if rng.choice(worths.winning_cracks(nest)) is some(crack) { return crack }
+    if pick(worths.winning_cracks(nest), edit rng) is some(crack) { return crack }
   }
 
-  rng.choice(legal)
+  pick(legal, edit rng)
 }

@@ -72,7 +72,13 @@ pub fn hen_moves(name: Str, nest: [Int], edit seen: Map<List<Int>, Bool>) -> Lis
   are_small = nest.all(egg => egg <= 20 or not has_factors(egg))
   looks_ahead = name == "perfect" or (name == "clever" and are_small)
   winning = winning_moves(nest, edit seen)
-  if looks_ahead and not winning.is_empty() { winning } else { moves(nest) }
+  tables = moves(nest).filter(move => move.small <= 12 and move.large <= 12)
+  offered = if tables.is_empty() { moves(nest) } else { tables }
+  if not looks_ahead or winning.is_empty() { return offered }
+
+  // She never lets a win slip, even if every table crack would.
+  offered_wins = offered.filter(move => winning.has(move))
+  if offered_wins.is_empty() { winning } else { offered_wins }
 }
 
 pub data Handicap { wording: Text, nest: List<Int>, goes_second: Bool = false }

@@ -27,6 +27,12 @@ def search(nest):
     return any(not can_win(hatch(list(nest), crack)) for crack in cracks(nest))
 
 
+def hens_cracks(nest):
+    """The perfect Hen keeps to the times tables, unless that would lose her a win."""
+    good = [crack for crack in cracks(nest) if not can_win(hatch(nest, crack))] or cracks(nest)
+    return [(egg, a, b) for egg, a, b in good if a <= 12 and b <= 12] or good
+
+
 game = subprocess.Popen(
     [os.environ["PROGRAM"], "--seed", "7"], stdin=subprocess.PIPE, stdout=subprocess.PIPE, text=True
 )
@@ -64,7 +70,7 @@ def duel(level, slip_chance, rng):
         if cracks(expected):
             reply = re.search(r"The Hen cracked (\d+) = (\d+) x (\d+)", said)
             crack = tuple(int(number) for number in reply.groups())
-            assert crack in cracks(expected), said
+            assert crack in hens_cracks(expected), said
             expected = hatch(expected, crack)
         assert nest == expected, said
 
