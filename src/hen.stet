@@ -19,6 +19,18 @@ fn looks_ahead(strength: Strength, legal: [Crack]) -> Bool {
   }
 }
 
+// The limit is written out again, so that a slip in `last_table` is caught.
+spec fn is_table_crack(crack: Crack) -> Bool { crack.small <= 12 and crack.large <= 12 }
+
+// The Hen passes over a table crack only if she's perfect, her crack wins and that one wouldn't.
+pub spec fn keeps_to_tables(nest: [Egg], strength: Strength, played: Crack) -> Bool {
+  is_table_crack(played) or every passed: Crack {
+    if nest.has(passed.egg) and is_table_crack(passed) {
+      strength is :perfect and eggs.is_winning(nest, played) and not eggs.is_winning(nest, passed)
+    }
+  }
+}
+
 // Picks a crack from the times tables, or any of them if there's no such crack. She picks at
 // random, so that a replayed nest can go another way.
 fn pick(cracks: [Crack], edit rng: Rng) -> Crack? {
@@ -31,6 +43,7 @@ fn pick(cracks: [Crack], edit rng: Rng) -> Crack? {
 pub fn choose(nest: [Egg], strength: Strength, edit worths: Worths, edit rng: Rng) -> Crack? {
   claim (result is not none) == any crack: Crack { nest.has(crack.egg) }
   claim if result is some(crack) { nest.has(crack.egg) }
+  claim if result is some(crack) { keeps_to_tables(nest, strength, crack) }
   claim if strength is :perfect and eggs.can_win(nest) {
     result is some(crack) and eggs.is_winning(nest, crack)
   }

@@ -66,6 +66,8 @@ spec fn Session.goes_on_from(self, turns: [Turn], nest: [Egg], to_move: Seat) ->
       and reply.seat is :two
       and reply.nest == nest
       and is_up_to_strength(reply, @opponent)
+      and @opponent.strength is some(strength)
+      and hen.keeps_to_tables(nest, strength, reply.crack)
   } else {
     @game.turns == turns and @game.nest == nest and @game.to_move == to_move
   }
