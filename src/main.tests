@@ -856,6 +856,14 @@ test "a bad quiz or sheet line is explained" with scenarios {
   })
 }
 
+test "during a quiz, a bad quiz or sheet line is explained as mistyped" with scenarios {
+  bad = each("quiz 7", "sheet 7", "quiz 12 /", "sheet tricky")
+  with_game(() => {
+    expect answer(["quiz 12", bad]) == answer([bad])
+    expect answer(["quiz 12", "nest 7"]) == "Finish the quiz first, or type stop."
+  })
+}
+
 test "quizzes and sheets share their level with new" with scenarios {
   (level, egg_count) = each(("easy", 2), ("hard", 4))
   with_game(() => {
