@@ -54,6 +54,19 @@ Write numbers without commas. In any of those lines, a comma with a digit just b
 exactly three digits just after it refuses the whole line, as in `nest 2,048` or `nest 12,144`.
 Other commas separate numbers, as in `nest 12,30`, `nest 12, 144` and `nest 12,1440`.
 
+## How the Hen picks
+A table crack has both factors 12 or less, so 8 x 12 is one and 2 x 13 isn't. When any egg in the
+nest offers one, the Hen makes one, with a single exception below. When none does, she picks among
+all the cracks. You may play any legal crack, and the coach and the quizzes treat them all alike.
+
+- The sleepy Hen picks at random.
+- The clever Hen does too, until no egg that can be cracked is above 20. Then she plays perfectly.
+- The perfect Hen picks at random among those that win, or among them all if she can't win.
+
+The exception is that the perfect Hen never gives up a win. If she can win but every table crack
+loses, she plays a winning crack from outside the tables. So she cracks 56 as 7 x 8, which wins, but
+42 as 2 x 21, because 6 x 7 loses.
+
 ## Quizzes and worksheets
 `quiz` deals ten different nests in a random order: five as `new` would, and five that no crack
 wins. It reads and remembers a level as `new` does. To set your own nests, put slashes between them.
@@ -112,6 +125,8 @@ a command is said to act on the game, that's when no quiz is running.
 - The opponent changes only when you ask, and to the one that you asked for.
 - When the perfect Hen can win, her crack leaves you unable to. The same goes for the clever Hen
   once no egg that can be cracked is above 20.
+- When the nest offers a table crack, she makes one, whether she starts or replies. Only the perfect
+  Hen ever doesn't, and only when her crack wins and no table crack would.
 
 **Starting a game**
 - `new` and `mystery` deal at the level that you name, or else the last one, and it's your turn. The
