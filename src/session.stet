@@ -219,6 +219,8 @@ fn Session.deal_mystery(edit self) {
 
 fn Session.use_nest(edit self, nest: [Egg]) {
   claim @answers_nest(old self, nest)
+  claim @in_force == if eggs.can_crack(nest) { none } else { old @in_force }
+  claim if (old self).is_in_order() { @is_in_order() }
 
   if nest.all(egg => eggs.is_prime(egg)) { return Console.print(Mistake.only_primes.advice) }
 
@@ -227,6 +229,7 @@ fn Session.use_nest(edit self, nest: [Egg]) {
 
 fn Session.go_second(edit self) {
   claim @answers_second(old self)
+  claim if (old self).is_in_order() { @is_in_order() }
 
   if not @game.turns.is_empty() {
     return Console.print("It's too late for that: an egg has been cracked.")
@@ -243,6 +246,7 @@ fn Session.begin_afresh(edit self, nest: [Egg]) {
 fn Session.restart(edit self) {
   proved require if @in_force is some(taken) { not is_hens(taken.helped, @opponent) }
   claim @answers_again(old self)
+  claim if (old self).is_in_order() { @is_in_order() }
 
   Handicap { offer, helped } = @in_force else return @begin(@game.first_nest(), :one)
   @begin(offer.nest, if offer.change is :go_second { helped.other() } else { helped })
@@ -257,6 +261,7 @@ fn Session.begin(edit self, nest: [Egg], starter: Seat) {
 
 fn Session.crack(edit self, attempt: Attempt) {
   claim @answers_attempt(old self, attempt)
+  claim if (old self).is_in_order() { @is_in_order() }
 
   crack = game.referee(@game.nest, attempt) catch foul {
     return Console.print(foul_text(foul, attempt))
@@ -309,6 +314,7 @@ fn Session.carry_on(edit self) {
 // Against the Hen, this takes back her reply too.
 fn Session.undo(edit self) {
   claim @answers_undo(old self)
+  claim if (old self).is_in_order() { @is_in_order() }
 
   at = @game.turns.find_last_where(turn => @is_human(turn.seat))
     else return Console.print("There's no crack of yours to take back.")
@@ -385,6 +391,7 @@ fn Session.list_handicaps(edit self) {
 
 fn Session.take_handicap(edit self, number: Int) {
   claim @answers_handicap(old self, number)
+  claim if (old self).is_in_order() { @is_in_order() }
 
   offers = handicap.offers(@nest_to_tilt(), edit @worths)
   if not (1 <= number <= offers.size) { return Console.print(Mistake.handicap.advice) }
