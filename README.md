@@ -105,10 +105,14 @@ asks. Its key lists every winning crack.
     To take it here, type quiz 9 15 / 6 6
 
 ## What's proved
-These hold for every nest, and after any order of commands. "Can win" means what the rules say,
-against any replies, and worths are proved to tell exactly that. The proofs start once a line has
-been read as a command, and stop at the state of the game or the quiz, short of what's printed. Where
-a command is said to act on the game, that's when no quiz is running.
+These hold for every nest, and after any order of commands. "Can win" means can force a win,
+whatever the other player does. The player to move can win just when the nest's tokens don't all
+cancel, and that's proved too.
+
+The proofs cover what the program works out, and what each command does to the game or the quiz.
+Reading what you type is only tested. So is printing, including that a hint, a review or a sheet
+shows the answer that was worked out. During a quiz the game waits, so the rules on `new`, `undo` and
+the game's other commands apply only outside one.
 
 **Cracks**
 - A crack is accepted just when its two factors are above one and their product is an egg in the
@@ -125,23 +129,26 @@ a command is said to act on the game, that's when no quiz is running.
 - The opponent changes only when you ask, and to the one that you asked for.
 - When the perfect Hen can win, her crack leaves you unable to. The same goes for the clever Hen
   once no egg that can be cracked is above 20.
-- When the nest offers a table crack, she makes one, whether she starts or replies. Only the perfect
-  Hen ever doesn't, and only when her crack wins and no table crack would.
+- The sleepy and clever Hens make a table crack whenever the nest offers one. So does the perfect
+  Hen, unless her crack wins and no table crack would.
 
 **Starting a game**
 - `new` and `mystery` deal at the level that you name, or else the last one, and it's your turn. The
   nest has that level's number of eggs, all different and all from its times tables.
 - A nest that's dealt as winnable has a winning first crack, and at most half of its first cracks
   win. That's checked on every deal: nests are drawn at random until one passes.
-- `nest`, `again`, `opponent` and `second` start the right nest with the right player. A nest of
-  only primes, or a `second` after the first crack, changes nothing.
+- `nest` starts the eggs that you gave. `opponent` restarts the game's starting nest, and so does
+  `again` when there's no handicap. In each case you go first, or Player 1 does.
+- `second` gives the first crack to the other player. A `second` after the first crack, or a nest of
+  only primes, changes nothing.
 - `undo` goes back to just before the last crack that a person made, with that person to move.
 
 **The coach**
-- The coach finds a winning crack in the nest that's in play whenever there is one. It judges a
-  crack a missed win just when a win was there and the crack lost it, and the better crack that it
-  picks does win. A player's count of missed wins has each one that they missed and nobody else's,
-  and the Hen's are never counted.
+- The coach finds a winning crack whenever there is one, in the game's nest or the quiz question's.
+- It calls a crack a missed win just when a win was there and the crack lost it. The better crack
+  that it picks does win.
+- A player's count of missed wins has each one that they missed and nobody else's. The Hen's are
+  never counted.
 - A handicap makes just the change that its description names, and its counts of first cracks and
   of winning ones are right. A lost nest is always offered one.
 - Once a handicap's game starts, the player that it's for can win, against the Hen or a friend.
@@ -152,8 +159,9 @@ a command is said to act on the game, that's when no quiz is running.
 **Quizzes and sheets**
 - An answer is marked right exactly when it wins. A key lists exactly the winning cracks, once each,
   by egg and then by smaller factor, and has none just when `second` is right.
-- The crack and the reply that a mark names do win, and are the smallest egg's, with the smallest
-  factor. A mark tells you to go second only when no crack wins.
+- After a wrong answer, any crack or reply that you're shown does win. If several would, it's the
+  one with the smallest egg, and then the smallest factor. You're told to go second only when no
+  crack wins.
 - The score counts exactly the questions that were answered right without `hint` or `why`, and
   `quiz missed` asks all the others, in order. Only a legal crack, `second`, `hint`, `why` and `stop`
   change a running quiz. A sheet starts none, and doesn't change what was missed.
