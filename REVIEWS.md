@@ -34,3 +34,43 @@ README.md or NOTES.md already names each of these, at least in part.
    `nest 12 30`, `5 x 6` and `handicap 1`, `review` says "No egg has been cracked yet", and neither
    `undo` nor `again` goes back to (12) (30). So a student who takes one after a slip can't review
    the slip. The list of handicaps does say that taking one starts a game.
+
+## 2027-01-07, a second review, of 5b2924b
+**No bug found.** The code is the same as in the first review, so this one looked elsewhere.
+
+### What was tried, on the built program
+- What the tickets said must not change. 600 random sittings between friends (25,000 cracks) printed
+  just what older builds print: half against 38dbe9f, from before the Hen's times tables, and half
+  against ddd8f13, from before quizzes. 300 seeds at each level open as in 38dbe9f, and repeat their
+  sittings.
+- Chance. Each Hen opened seven nests 3,000 times each, with twins and primes among them. She played
+  just the cracks that README.md allows, about equally often. In 3,000 sheets at each level, each of
+  the ten places was winnable 48% to 52% of the time. 200 hard starts with no seed all differed.
+- Typing back the program's own advice. Following `why`, and going second in a lost nest, won all of
+  600 games against the perfect Hen, some with 12-digit eggs. For 900 sheets, the last line and
+  answers from the key scored 10 of 10. For every egg from 4 to 2,000, following "To open the eggs
+  marked ..." ended in a tree with exactly the cracks that can hatch.
+- Three whole games between friends, of 292 to 4,590 cracks, reviewed and then undone to the start.
+  Each friend's count of missed wins matched `review`, and the starting nest came back. The slowest,
+  on the ten largest eggs, took 8 s in all.
+- A real terminal: backspace, an arrow key, Ctrl-U, Ctrl-C, Ctrl-D in mid-line and hanging up. Pasted
+  text with brackets, no-break spaces, a byte order mark or full-width digits was refused as mistyped.
+  With a full or closed output, or a closed input, the program says so and ends.
+
+### For the owner to decide
+These add to the first review's four. None is counted as a bug, since an owner could have wanted it.
+
+1. **The coach never says that a student lost by choosing the wrong side,** though that choice is the
+   point of `mystery`. With `--seed 1`, `mystery` deals (12) (15), which 2 x 6 wins. After `second`,
+   `3 x 5` and `2 x 3`, the Hen has won, no missed win is counted, and `review` says "no crack would
+   have won" of both the student's cracks. Likewise, at the start of `nest 6 6`, neither `hint` nor
+   `why` says that `second` wins, and nor does `review` afterwards. A quiz explains both slips.
+   README.md calls only a crack a missed win, but rule 6 in NOTES.md could be read as covering this.
+2. **A second handicap is made on top of the first, and its number means something else by then.**
+   After `nest 12 30 56`, `handicap` lists "1. Take out (12)" and "2. Take out (30)". A student who
+   types `handicap 1`, changes their mind and types `handicap 2` gets "Take out (56)". That leaves
+   (30), where they expected (12) (56). NOTES.md says that handicaps change the nest as it stands,
+   but also that taking another "replaces" the first.
+3. **`quiz 10` and `sheet 20` give one question, on that egg,** where a teacher might mean ten or
+   twenty questions. That's as the quiz ticket asked. But the slip loses what the last quiz missed,
+   even after `stop` at once: `sheet missed` then prints only (10).
