@@ -1,18 +1,15 @@
 # Notes
 
 ## Open questions about the spec
-- **Should the perfect Hen give up a win to make a table crack?** The ticket has every Hen make one
-  whenever the nest offers one, but SPEC.md says that at full strength she never lets a win slip
-  (rule 4). They clash when she can win and every table crack loses: in `nest 42`, only 2 x 21 wins,
-  and 6 x 7 loses. Here she keeps the win, in just those nests. The alternative is to drop that
-  promise from SPEC.md and from her opening line.
+None.
 
 ## Rules that must always hold
 1. Every crack uses two whole factors above one whose product is exactly the egg, and every such
    pair is accepted. So a prime can't be cracked.
 2. A crack replaces one egg with its two factors, each grown by one, and leaves the rest alone.
 3. Players take turns, every game ends, and the last player to crack an egg wins.
-4. At full strength, the computer never lets a winning position slip.
+4. At full strength, the computer never lets a winning position slip. The perfect Hen keeps a win
+   rather than make a table crack: in `nest 42` she plays 2 x 21, because 6 x 7 loses.
 5. A nest that's advertised as winnable, dealt or as a handicap, has a winning first move. A
    handicap makes the change that it describes, and the player that it's for can win. While it's in
    force, `again` always gives a game that this player can win.
@@ -66,6 +63,7 @@
   a typed crack, a tree's depth or a handicap's number.
 - The order in which a question's eggs were typed makes no difference: its `hint` and `why` name the
   same crack as its mark would.
+- `quiz 10` is a quiz on the egg 10, and replaces the last quiz as any other does.
 - A retry is a quiz of its own, so help that was taken before doesn't count against it, and the next
   `quiz missed` asks what the retry missed.
 - During a quiz, a bad `quiz` or `sheet` line counts as mistyped, and is explained, as `nest 1` and
