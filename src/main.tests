@@ -930,6 +930,7 @@ test "the perfect Hen wins by a table crack when she can" with scenarios {
       The Hen cracked 100 = 10 x 10, and out came 11 and 11.
         Nest: nothing to crack   primes: 11 11
       The Hen cracked the last egg and won!
+      The coach spotted 1 missed win. Type review to see.
       Type again or new.
         Nest: (120)
       Your turn.
@@ -937,6 +938,7 @@ test "the perfect Hen wins by a table crack when she can" with scenarios {
       The Hen cracked 120 = 10 x 12, and out came 11 and 13.
         Nest: nothing to crack   primes: 11 13
       The Hen cracked the last egg and won!
+      The coach spotted 1 missed win. Type review to see.
       Type again or new.
         Nest: (144)
       Your turn.
@@ -944,6 +946,7 @@ test "the perfect Hen wins by a table crack when she can" with scenarios {
       The Hen cracked 144 = 12 x 12, and out came 13 and 13.
         Nest: nothing to crack   primes: 13 13
       The Hen cracked the last egg and won!
+      The coach spotted 1 missed win. Type review to see.
       Type again or new.
       """
   })
@@ -1071,6 +1074,7 @@ test "the clever Hen makes a table crack, whether or not she looks ahead" with s
       The Hen cracked 12 = 2 x 6, and out came 3 and 7.
         Nest: nothing to crack   primes: 3 7
       The Hen cracked the last egg and won!
+      The coach spotted 1 missed win. Type review to see.
       Type again or new.
         Nest: (4) (12)
       Your turn.
@@ -1184,5 +1188,195 @@ test "the perfect Hen keeps a win that every table crack would lose" with scenar
   with_game(() => {
     expect answer(["nest 42", "second"]).contains("The Hen cracked 42 = 2 x 21,")
     expect answer(["nest 12 42", "2 x 6"]).contains("The Hen cracked 42 = 2 x 21,")
+  })
+}
+
+test "going second when a crack wins is a missed win" with scenarios {
+  with_game(() => {
+    lines: List<Str> = [
+      "nest 12 15", "second", "review", "nest 9", "second", "2 x 2", "review", "undo", "review",
+      "again", "review", "3 x 3", "2 x 2", "review",
+    ]
+    expect answers(lines) == """
+        Nest: (12) (15)
+      Your turn.
+        Nest: (12) (15)
+      The Hen cracked 12 = 2 x 6, and out came 3 and 7.
+        Nest: (15)   primes: 3 7
+      Your turn.
+      You went second: missed a win, as 12 = 2 x 6 wins
+      1. (12) (15)
+         The Hen cracked 12 = 2 x 6: a winning crack
+        Nest: (9)
+      Your turn.
+        Nest: (9)
+      The Hen cracked 9 = 3 x 3, and out came 4 and 4.
+        Nest: (4) (4)
+      Your turn.
+      You cracked 4 = 2 x 2, and out came 3 and 3.
+        Nest: (4)   primes: 3 3
+      The Hen cracked 4 = 2 x 2, and out came 3 and 3.
+        Nest: nothing to crack   primes: 3 3 3 3
+      The Hen cracked the last egg and won!
+      The coach spotted 1 missed win. Type review to see.
+      Type again or new.
+      You went second: missed a win, as 9 = 3 x 3 wins
+      1. (9)
+         The Hen cracked 9 = 3 x 3: a winning crack
+      2. (4) (4)
+         You cracked 4 = 2 x 2: no crack would have won
+      3. (4)   primes: 3 3
+         The Hen cracked 4 = 2 x 2: a winning crack
+      Took back 4 = 2 x 2.
+        Nest: (4) (4)
+      Your turn.
+      You went second: missed a win, as 9 = 3 x 3 wins
+      1. (9)
+         The Hen cracked 9 = 3 x 3: a winning crack
+        Nest: (9)
+      Your turn.
+      No egg has been cracked yet.
+      You cracked 9 = 3 x 3, and out came 4 and 4.
+        Nest: (4) (4)
+      The Hen cracked 4 = 2 x 2, and out came 3 and 3.
+        Nest: (4)   primes: 3 3
+      Your turn.
+      You cracked 4 = 2 x 2, and out came 3 and 3.
+        Nest: nothing to crack   primes: 3 3 3 3
+      You cracked the last egg and won!
+      Type again or new.
+      1. (9)
+         You cracked 9 = 3 x 3: a winning crack
+      2. (4) (4)
+         The Hen cracked 4 = 2 x 2: no crack would have won
+      3. (4)   primes: 3 3
+         You cracked 4 = 2 x 2: a winning crack
+      """
+  })
+}
+
+test "going first when no crack wins is a missed win, and the coach says to go second"
+    with scenarios {
+  with_game(() => {
+    lines: List<Str> = [
+      "nest 4 4", "hint", "why", "2 x 2", "review", "undo", "hint", "review", "second", "2 x 2",
+      "review", "nest 6 6", "quiz 6 6", "hint", "stop", "handicap 4", "review",
+    ]
+    expect answers(lines) == """
+        Nest: (4) (4)
+      Your turn.
+      No crack wins against perfect play. Type why to see the reason.
+      Type second, and you can win.
+      Each egg has a worth, paid in tokens of 1, 2, 4 and so on. Primes are worth 0.
+        (4) is worth 1: [1]
+        (4) is worth 1: [1]
+      Equal tokens cancel in pairs, which leaves no tokens.
+      Whatever you crack will leave a token over, and a perfect player will pair
+      them up again each turn, and so crack last.
+      Type second, and you can win.
+      You cracked 4 = 2 x 2, and out came 3 and 3.
+        Nest: (4)   primes: 3 3
+      The Hen cracked 4 = 2 x 2, and out came 3 and 3.
+        Nest: nothing to crack   primes: 3 3 3 3
+      The Hen cracked the last egg and won!
+      The coach spotted 1 missed win. Type review to see.
+      Type again or new.
+      You went first: missed a win, as going second wins
+      1. (4) (4)
+         You cracked 4 = 2 x 2: no crack would have won
+      2. (4)   primes: 3 3
+         The Hen cracked 4 = 2 x 2: a winning crack
+      Took back 4 = 2 x 2.
+        Nest: (4) (4)
+      Your turn.
+      No crack wins against perfect play. Type why to see the reason.
+      Type second, and you can win.
+      No egg has been cracked yet.
+        Nest: (4) (4)
+      The Hen cracked 4 = 2 x 2, and out came 3 and 3.
+        Nest: (4)   primes: 3 3
+      Your turn.
+      You cracked 4 = 2 x 2, and out came 3 and 3.
+        Nest: nothing to crack   primes: 3 3 3 3
+      You cracked the last egg and won!
+      Type again or new.
+      1. (4) (4)
+         The Hen cracked 4 = 2 x 2: no crack would have won
+      2. (4)   primes: 3 3
+         You cracked 4 = 2 x 2: a winning crack
+        Nest: (6) (6)
+      Your turn.
+      Question 1 of 1: (6) (6)
+      Crack an egg to win, or type second.
+      No crack wins against perfect play. Type why to see the reason.
+      Score: 0 of 1.
+      Type quiz missed to retry 1.
+      Back to your game.
+        Nest: (6) (6)
+      Your turn.
+      Go second: every first crack has a winning reply.
+        Nest: (6) (6)
+      The Hen cracked 6 = 2 x 3, and out came 3 and 4.
+        Nest: (4) (6)   primes: 3
+      Your turn.
+      1. (6) (6)
+         The Hen cracked 6 = 2 x 3: no crack would have won
+      """
+  })
+}
+
+test "the wrong side is a missed win against any Hen, whoever wins" with scenarios {
+  with_game(() => {
+    lines: List<Str> = [
+      "nest 42", "second", "2 x 4", "review", "nest 6", "hint", "2 x 3", "review",
+      "opponent perfect", "nest 42", "second", "hint", "review",
+    ]
+    expect answers(lines, "--opponent sleepy") == """
+        Nest: (42)
+      Your turn.
+        Nest: (42)
+      The Hen cracked 42 = 6 x 7, and out came 7 and 8.
+        Nest: (8)   primes: 7
+      Your turn.
+      You cracked 8 = 2 x 4, and out came 3 and 5.
+        Nest: nothing to crack   primes: 3 5 7
+      You cracked the last egg and won!
+      The coach spotted 1 missed win. Type review to see.
+      Type again or new.
+      You went second: missed a win, as 42 = 2 x 21 wins
+      1. (42)
+         The Hen cracked 42 = 6 x 7: missed a win, as 42 = 2 x 21 wins
+      2. (8)   primes: 7
+         You cracked 8 = 2 x 4: a winning crack
+        Nest: (6)
+      Your turn.
+      No crack wins against perfect play. Type why to see the reason.
+      Type second, and you can win.
+      You cracked 6 = 2 x 3, and out came 3 and 4.
+        Nest: (4)   primes: 3
+      The Hen cracked 4 = 2 x 2, and out came 3 and 3.
+        Nest: nothing to crack   primes: 3 3 3
+      The Hen cracked the last egg and won!
+      The coach spotted 1 missed win. Type review to see.
+      Type again or new.
+      You went first: missed a win, as going second wins
+      1. (6)
+         You cracked 6 = 2 x 3: no crack would have won
+      2. (4)   primes: 3
+         The Hen cracked 4 = 2 x 2: a winning crack
+      The Hen plays perfectly. Give her one chance, and she'll take it.
+        Nest: (6)
+      Your turn.
+        Nest: (42)
+      Your turn.
+        Nest: (42)
+      The Hen cracked 42 = 2 x 21, and out came 3 and 22.
+        Nest: (22)   primes: 3
+      Your turn.
+      No crack wins against perfect play. Type why to see the reason.
+      You went second: missed a win, as 42 = 2 x 21 wins
+      1. (42)
+         The Hen cracked 42 = 2 x 21: a winning crack
+      """
   })
 }
