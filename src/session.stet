@@ -335,7 +335,14 @@ fn Session.review(edit self) {
 }
 
 fn Session.count_missed_wins(edit self, seat: Seat) -> Int {
-  claim result == @game.turns.count(turn => is_missed_by(turn, seat))
+  claim result
+    == @game.turns.count(turn => is_missed_by(turn, seat))
+      + Int(seat is :one and @took_wrong_side())
+
+  // The student picks their side, so they never lose to the Hen with no missed win to show for it.
+  claim if seat is :one and @opponent is not :friend and not @game.turns.is_empty() {
+    @game.favors(:one) or result > 0
+  }
 
   var missed = 0
   for at, turn in @game.turns {

@@ -93,8 +93,19 @@ fn Sitting.expect_status(edit self) {
   @expect_line("Type again or new.")
 }
 
+// The lines that a review may open with. There are none if the student chose the right side.
+fn Sitting.side_remarks(edit self) -> List<Text> {
+  if not @is_hen(2) or @played.is_empty() { return [] }
+  winning = model.winning_moves(@start, edit @seen)
+  if @played[0].player == 2 {
+    return winning.map(move => "You went second: missed a win, as {equation(move)} wins")
+  }
+
+  if winning.is_empty() { ["You went first: missed a win, as going second wins"] } else { [] }
+}
+
 fn Sitting.missed_by(edit self, player: Player) -> Int {
-  var missed = 0
+  var missed = if player == 1 and not @side_remarks().is_empty() { 1 } else { 0 }
   for turn in copy @played {
     winning = model.winning_moves(turn.nest, edit @seen)
     if turn.player == player and not winning.is_empty() and not winning.has(turn.move) {
@@ -176,6 +187,9 @@ fn Sitting.expect_advice(edit self, nest: [Int], is_hint: Bool) {
   advice = @next_line()
   if winning.is_empty() {
     expect advice.contains(if is_hint { "No crack wins" } else { "Whatever you crack" })
+    if @to_ask.is_empty() and @is_hen(2) and @played.is_empty() {
+      @expect_line("Type second, and you can win.")
+    }
   } else {
     expect winning.any(
       move => advice.contains(
@@ -187,6 +201,8 @@ fn Sitting.expect_advice(edit self, nest: [Int], is_hint: Bool) {
 
 fn Sitting.expect_review(edit self) {
   if @played.is_empty() { @expect_line("No egg has been cracked yet.") }
+  side_remarks = @side_remarks()
+  if not side_remarks.is_empty() { _ = @expect_one_of(side_remarks) }
   for at, turn in copy @played {
     winning = model.winning_moves(turn.nest, edit @seen)
     remarks: List<Text> = if winning.is_empty() {
@@ -464,4 +480,25 @@ test "games mixed with quizzes and sheets print what the model says" (
 
     sitting.type_into(edit session, line)
   }
+}
+
+// One side of every nest wins, and the student picks their side. This needs no model of the coach.
+test "a student who loses has missed a win, and their count is what review shows" (
+  strength: hen.Strength,
+  goes_second: Bool,
+  seed: u32,
+) {
+  var session = Session.start(:perfect, :easy, seed), rng = random.new(seed)
+  for line in ["opponent {strength.name}", "mystery"] { session.obey(command.parse(line)) }
+  if goes_second { session.obey(:second) }
+  while rng.choice(eggs.legal_cracks(session.game.nest)) is some(crack) {
+    session.obey(command.parse(wording.equation(crack)))
+  }
+
+  session.obey(:review)
+  printed = printed_since(0)
+  shown = printed.count(line => line.trim().starts_with("You ") and line.contains("missed a win"))
+  summary = printed.first_where(line => line.starts_with("The coach spotted")) else "0"
+  expect summary.words().filter_map(word => word.to_int()).first() == shown
+  expect shown > 0 or printed.has("You cracked the last egg and won!")
 }

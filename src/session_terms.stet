@@ -164,6 +164,14 @@ spec fn Session.starts(self, offer: Offer, helped: Seat) -> Bool {
 
 spec fn is_missed_by(turn: Turn, seat: Seat) -> Bool { turn.seat == seat and is_slip(turn) }
 
+// Against the Hen, the student let her crack first when a crack won, or cracked first when none
+// did.
+spec fn Session.took_wrong_side(self) -> Bool {
+  @opponent is not :friend
+    and @game.turns.first() is some(opening)
+    and eggs.can_win(opening.nest) == (opening.seat is :two)
+}
+
 spec fn Session.asks(self, questions: Questions, nests: [List<Egg>]) -> Bool {
   match questions {
     :dealt(level) => deal.is_fair_quiz(level else @level, nests)
