@@ -13,8 +13,8 @@ None.
 5. A nest that's advertised as winnable, dealt or as a handicap, has a winning first move. A
    handicap makes the change that it describes, and the player that it's for can win. While it's in
    force, `again` always gives a game that this player can win.
-6. The coach tells the truth: a hint wins, and a missed win is reported just when one was missed.
-   Each friend's count is exactly the number of missed wins that `review` shows for that player.
+6. The coach tells the truth: a hint wins, and a missed win, by a crack or by the choice of side, is
+   reported just when one was missed. A person's count is exactly what `review` shows for them.
 7. The crack that a player typed is the one that's played. A foul or a question to the coach leaves
    the game as it was.
 8. A refused line changes nothing, and no egg in play is ever above the largest, 999999999999.

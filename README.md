@@ -67,6 +67,13 @@ The exception is that the perfect Hen never gives up a win. If she can win but e
 loses, she plays a winning crack from outside the tables. So she cracks 56 as 7 x 8, which wins, but
 42 as 2 x 21, because 6 x 7 loses.
 
+## Choosing a side
+Against any Hen, the wrong side is one missed win: letting her crack first when a crack wins, or
+cracking first when none does. It's counted when the game ends, whoever wins, and `review` opens with
+it once an egg has been cracked. Undoing the game's first crack takes it back. Until an egg is
+cracked, `hint` and `why` tell you to type `second` if no crack wins. None of this applies to a
+quiz's questions, or between friends.
+
 ## Quizzes and worksheets
 `quiz` deals ten different nests in a random order: five as `new` would, and five that no crack
 wins. It reads and remembers a level as `new` does. To set your own nests, put slashes between them.
@@ -147,8 +154,10 @@ the game's other commands apply only outside one.
 - The coach finds a winning crack whenever there is one, in the game's nest or the quiz question's.
 - It calls a crack a missed win just when a win was there and the crack lost it. The better crack
   that it picks does win.
-- A player's count of missed wins has each one that they missed and nobody else's. The Hen's are
-  never counted.
+- It calls your choice of side a missed win just when you're playing the Hen, an egg has been cracked
+  and the other side could win. If you went second, the first crack that it picks does win.
+- A player's count of missed wins has each one that they missed, by a crack or by the choice of side,
+  and nobody else's. The Hen's are never counted. If you lose to her, your count is at least one.
 - A handicap makes just the change that its description names, and its counts of first cracks and
   of winning ones are right. A lost nest is always offered one.
 - Once a handicap's game starts, the player that it's for can win, against the Hen or a friend.
@@ -175,7 +184,8 @@ the game's other commands apply only outside one.
   and that a mistyped line changes nothing.
 - What's printed: the nest, whose turn it is, who won, why a crack was a foul, and the words and
   numbers in hints, reviews, handicaps, tokens and trees. That includes putting each friend's name
-  beside their own count of missed wins.
+  beside their own count of missed wins, that `review` shows as many as were counted, and when `hint`
+  and `why` tell you to type `second`.
 - How questions, marks, scores and sheets are printed, and that a sheet's last line starts the same
   quiz.
 - Which handicaps are listed, and that `handicap 2` takes the one that's listed as 2 for the nest as

@@ -24,3 +24,26 @@ pub fn Verdict.remark(self) -> Text {
     :no_chance => "no crack would have won"
   }
 }
+
+// A student who went second is shown the first crack that would have won.
+pub type WrongSide = went_first | went_second(Crack)
+
+// Judges the student's choice of side by the game's first turn. Returns none if they chose well.
+pub fn judge_side(opening: Turn, edit worths: Worths) -> WrongSide? {
+  claim (result is some(:went_first)) == (opening.seat is :one and not eggs.can_win(opening.nest))
+  claim (result is some(:went_second(_))) == (opening.seat is :two and eggs.can_win(opening.nest))
+  claim if result is some(:went_second(better)) { eggs.is_winning(opening.nest, better) }
+
+  match (opening.seat, coach.advice(opening.nest, edit worths)) {
+    (:one, none) => :went_first
+    (:two, some(better)) => :went_second(better)
+    else => none
+  }
+}
+
+pub fn WrongSide.remark(self) -> Text {
+  match self {
+    :went_first => "You went first: missed a win, as going second wins"
+    :went_second(better) => "You went second: {Verdict.missed_win(better).remark()}"
+  }
+}

@@ -164,8 +164,14 @@ pub fn Session.obey(edit self, command: Command) {
       @introduce_opponent()
       @begin_afresh(@game.first_nest())
     }
-    :hint => Console.print(coach.hint(@game.nest, edit @worths))
-    :why => Console.print(coach.explain(@game.nest, edit @worths))
+    :hint => {
+      Console.print(coach.hint(@game.nest, edit @worths))
+      @suggest_second()
+    }
+    :why => {
+      Console.print(coach.explain(@game.nest, edit @worths))
+      @suggest_second()
+    }
     :tree(egg, depth) => Console.print(tree.draw(egg, depth, edit @worths))
     :review => @review()
     :list_handicaps => @list_handicaps()
@@ -323,8 +329,23 @@ fn Session.undo(edit self) {
   @show()
 }
 
+fn Session.suggest_second(edit self) {
+  if @opponent is not :friend and @game.turns.is_empty() and not @worths.can_win(@game.nest) {
+    Console.print("Type second, and you can win.")
+  }
+}
+
+// The choice of side is judged only against the Hen, and only once an egg has been cracked.
+fn Session.wrong_side(edit self) -> review.WrongSide? {
+  claim (result is not none) == @took_wrong_side()
+
+  if @opponent is :friend { return none }
+  review.judge_side(try @game.turns.first(), edit @worths)
+}
+
 fn Session.review(edit self) {
   if @game.turns.is_empty() { return Console.print("No egg has been cracked yet.") }
+  if @wrong_side() is some(side) { Console.print(side.remark()) }
   for at, turn in @game.turns {
     verdict = review.judge(turn, edit @worths)
     Console.print("{at + 1}. {wording.nest(turn.nest)}")
@@ -344,15 +365,22 @@ fn Session.count_missed_wins(edit self, seat: Seat) -> Int {
     @game.favors(:one) or result > 0
   }
 
-  var missed = 0
+  by_side = Int(seat is :one and @wrong_side() is not none)
+  var by_cracks = 0
   for at, turn in @game.turns {
     // The prover finds this by itself, but slowly.
-    invariant missed == @game.turns[..at].count(done => is_missed_by(done, seat))
+    invariant by_cracks == @game.turns[..at].count(done => is_missed_by(done, seat))
 
-    if turn.seat == seat and review.judge(turn, edit @worths) is :missed_win(_) { missed += 1 }
+    // A student who has missed nothing so far can still win.
+    invariant if seat is :one and @opponent is not :friend and at > 0 and by_side + by_cracks == 0 {
+      last = @game.turns[at - 1]
+      eggs.is_winning(last.nest, last.crack) == (last.seat is :one)
+    }
+
+    if turn.seat == seat and review.judge(turn, edit @worths) is :missed_win(_) { by_cracks += 1 }
   }
 
-  missed
+  by_side + by_cracks
 }
 
 fn Session.mention_missed_wins(edit self) {
