@@ -6,6 +6,7 @@ import ./model { Move }
 type Player = Int where 1 <= it <= 2
 data Played { player: Player, nest: List<Int>, move: Move }
 data Tilt { helped: Player, starter: Player }
+data Listing { helped: Player, offers: List<model.Handicap> }
 
 type Sitting {
   opponent: Text,
@@ -14,6 +15,7 @@ type Sitting {
   player: Player = 1,
   played: List<Played> = [],
   tilt: Tilt? = none,            // The handicap that's in force.
+  listing: Listing? = none,      // The last list of handicaps that was shown.
   to_ask: List<List<Int>> = [],  // What's left of the quiz, from the question that's showing.
   is_helped: Bool = false,
   points: Int = 0,
@@ -65,6 +67,7 @@ fn Sitting.begin(edit self, nest: [Int], player: Player) {
 
 fn Sitting.begin_untilted(edit self, nest: [Int]) {
   @tilt = none
+  @listing = none
   @begin(nest, 1)
 }
 
@@ -222,8 +225,15 @@ fn Sitting.expect_review(edit self) {
 
 fn Sitting.expect_handicap(edit self, number: Int?) {
   nest = copy if @is_over() { @start } else { @nest }
-  helped: Player = if @opponent == "friend" { @player } else { 1 }
-  offers = model.handicaps(nest, edit @seen)
+  Listing { helped, offers } = if number is not none and @listing is some(shown) {
+    copy shown
+  } else {
+    Listing {
+      helped: if @opponent == "friend" { @player } else { 1 },
+      offers: model.handicaps(nest, edit @seen),
+    }
+  }
+
   if number is some(taken) {
     offer = offers.get(taken - 1) else return @expect_line(Mistake.handicap.advice)
     @expect_line(offer.wording)
@@ -232,8 +242,10 @@ fn Sitting.expect_handicap(edit self, number: Int?) {
     @begin(offer.nest, starter)
     expect model.can_force_win(@nest, edit @seen) == (@player == helped)
   } else if offers.is_empty() {
+    @listing = none
     @expect_line("No handicap makes this winnable nest easier: {model.shown(nest)}")
   } else {
+    @listing = Listing { helped, offers }
     name = if @opponent == "friend" { @name(helped) } else { "you" }
     @expect_line("Ways to give {name} a better chance with {model.shown(nest)}")
     for at, offer in offers { @expect_line("  {at + 1}. {offer.wording}") }
@@ -442,6 +454,29 @@ test "whatever follows a handicap, a rematch starts as the model says" (
     for _ in 0..4 {
       sitting.type_into(edit session, sitting.random_line(edit rng))
       if rng.chance(0.5) { sitting.type_into(edit session, "again") }
+    }
+  }
+}
+
+test "whatever follows a list of handicaps, a number gives the one that it showed" (
+  opponent: Opponent,
+  seed: u32,
+) {
+  var (session, sitting) = start_both(opponent, seed), rng = random.new(seed)
+  for _ in 0..8 {
+    sitting.type_into(edit session, "nest {rng.between(2, 20)} {rng.between(2, 20)}")
+    sitting.type_into(edit session, sitting.random_line(edit rng))
+    sitting.type_into(edit session, "handicap")
+    for _ in 0..4 {
+      if rng.chance(0.3) {
+        sitting.type_into(edit session, sitting.random_quiz_line(edit rng))
+      }
+
+      sitting.type_into(edit session, sitting.random_line(edit rng))
+      sitting.type_into(edit session, "stop")
+      if rng.chance(0.5) {
+        sitting.type_into(edit session, "handicap {rng.between(0, 7)}")
+      }
     }
   }
 }
