@@ -23,6 +23,8 @@ None.
 11. A quiz or a sheet never disturbs the game: its nest, turn, cracks so far, opponent and handicap.
 12. The tables guide only the Hen. A person may play any legal crack, and hints, `why`, trees,
     reviews, handicaps, marks and answer keys treat all cracks alike.
+13. Until a list of handicaps is replaced or forgotten, each of its numbers gives exactly the
+    handicap that it showed, and the player that it's for can win that game.
 
 ## Other rules that a player would notice
 - A handicap is a small change to the nest (an egg taken out, an egg added, or the other player
@@ -54,10 +56,10 @@ None.
   that's the Hen, she cracks at once. Taking another handicap replaces it, and `new`, `mystery`,
   `opponent` and an accepted `nest` forget it. `second`, `undo` and refused lines leave it alone.
 - `undo` takes back the last human crack and any reply by the Hen, even after the game has ended.
-- Handicaps change the nest as it stands, or the starting nest once the game is over. They take out
-  one egg, put in a 4, 12 or 30, or swap who starts, and are listed only if they raise the share of
-  winning first cracks or turn a loss into a win. Taking one starts a new game. Between friends they
-  help the player to move, or the loser.
+- Handicaps are listed for the nest as it stands, or the starting nest once the game is over. They
+  take out one egg, put in a 4, 12 or 30, or swap who starts, and are listed only if they raise the
+  share of winning first cracks or turn a loss into a win. Between friends they're listed for the
+  player to move, or the loser.
 - A tree says "as above" for an egg that it has already drawn in full, or at least as deep.
 - If a line has several bad numbers, the leftmost decides the message. The largest egg doesn't limit
   a typed crack, a tree's depth or a handicap's number.

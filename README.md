@@ -74,6 +74,13 @@ it once an egg has been cracked. Undoing the game's first crack takes it back. U
 cracked, `hint` and `why` tell you to type `second` if no crack wins. None of this applies to a
 quiz's questions, or between friends.
 
+## Handicaps
+`handicap` lists small changes that favor you, and `handicap 2` starts a new game with the one that
+the last list showed as 2: that change, to that list's nest, for that list's player, whatever has
+been played since. To stack handicaps, type `handicap` again, which replaces the list. `new`,
+`mystery`, `opponent`, an accepted `nest` and a `handicap` that offers nothing forget the list. With
+no list, a number picks from what `handicap` would show now.
+
 ## Quizzes and worksheets
 `quiz` deals ten different nests in a random order: five as `new` would, and five that no crack
 wins. It reads and remembers a level as `new` does. To set your own nests, put slashes between them.
@@ -161,6 +168,8 @@ the game's other commands apply only outside one.
 - A handicap makes just the change that its description names, and its counts of first cracks and
   of winning ones are right. A lost nest is always offered one.
 - Once a handicap's game starts, the player that it's for can win, against the Hen or a friend.
+- A number takes that handicap from the last list, for that list's player, and one that isn't on the
+  list changes nothing. Only the commands named under Handicaps replace or forget the list.
 - A handicap stays in force until another is taken, or until `new`, `mystery`, `opponent` or an
   accepted `nest`. Until then, `again` restarts its nest with the player whom it had start, and the
   player that it's for can win.
@@ -188,8 +197,7 @@ the game's other commands apply only outside one.
   and `why` tell you to type `second`.
 - How questions, marks, scores and sheets are printed, and that a sheet's last line starts the same
   quiz.
-- Which handicaps are listed, and that `handicap 2` takes the one that's listed as 2 for the nest as
-  it stands.
+- Which handicaps are listed, and that the list on the screen is the one that's remembered.
 - That the sleepy Hen never looks ahead, and that the clever one doesn't while an egg that can be
   cracked is above 20.
 - All that rests on chance: that a deal turns up at all, that mystery nests are balanced, that a quiz

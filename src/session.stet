@@ -53,10 +53,14 @@ const help = """
 // An offer that was taken, and the player that it's for.
 data Handicap { offer: Offer, helped: Seat }
 
+// The offers that a number picks from, and the player that they're for.
+data Listing { offers: List<Offer>, helped: Seat }
+
 pub type Session {
   game: Game,
   in_force: Handicap?,
-  quiz: Quiz,  // The one that's running, or else the last one. At first it has no questions.
+  listed: Listing?,  // The last list of handicaps that was shown.
+  quiz: Quiz,        // The one that's running, or else the last one. At first it has no questions.
   opponent: Opponent,
   level: Level,
   worths: Worths,
@@ -66,12 +70,13 @@ pub type Session {
 // Deals the first nest.
 pub fn Session.start(opponent: Opponent, level: Level, seed: Int) -> Session {
   claim result.opponent == opponent and result.level == level and result.has_winnable_deal()
-  claim result.is_in_order() and result.in_force is none
+  claim result.is_in_order() and result.in_force is none and result.listed is none
   claim result.quiz.questions.is_empty()
 
   var session = Session {
     game: Game.new([], :one),
     in_force: none,
+    listed: none,
     quiz: Quiz.new([]),
     opponent,
     level,
@@ -117,6 +122,13 @@ pub fn Session.obey(edit self, command: Command) {
 
   // A handicap is the one with that number, and the player that it's for can win it.
   claim if in_game and command is :take_handicap(number) { @answers_handicap(old self, number) }
+
+  // Only a bare `handicap` makes a list, which lasts until it's replaced or forgotten.
+  claim if in_game and command is :list_handicaps {
+    @answers_list_handicaps(old self)
+  } else {
+    @listed == if in_game and forgets_handicap(command) { none } else { old @listed }
+  }
 
   // A handicap lasts until it's replaced or forgotten, and no rematch is lost for its player.
   claim if command is not :take_handicap(_) {
@@ -207,7 +219,7 @@ fn Session.is_human(self, seat: Seat) -> Bool { seat is :one or @opponent is :fr
 fn Session.deal_winnable(edit self) {
   claim @game.to_move is :one and eggs.can_win(@game.nest)
   claim @has_winnable_deal()
-  claim @in_force is none and @is_in_order()
+  claim @in_force is none and @listed is none and @is_in_order()
 
   nest = deal.winnable(@level, edit @worths, edit @rng)
   Console.print("A new {@level.name} nest. It's winnable, if you find the right first crack.")
@@ -216,7 +228,7 @@ fn Session.deal_winnable(edit self) {
 
 fn Session.deal_mystery(edit self) {
   claim @has_mystery_deal()
-  claim @in_force is none and @is_in_order()
+  claim @in_force is none and @listed is none and @is_in_order()
 
   nest = deal.mystery(@level, edit @worths, edit @rng)
   Console.print("A mystery nest. Crack an egg if you think it pays to go first, or type second.")
@@ -226,6 +238,7 @@ fn Session.deal_mystery(edit self) {
 fn Session.use_nest(edit self, nest: [Egg]) {
   claim @answers_nest(old self, nest)
   claim @in_force == if eggs.can_crack(nest) { none } else { old @in_force }
+  claim @listed == if eggs.can_crack(nest) { none } else { old @listed }
   claim if (old self).is_in_order() { @is_in_order() }
 
   if nest.all(egg => eggs.is_prime(egg)) { return Console.print(Mistake.only_primes.advice) }
@@ -246,6 +259,7 @@ fn Session.go_second(edit self) {
 
 fn Session.begin_afresh(edit self, nest: [Egg]) {
   @in_force = none
+  @listed = none
   @begin(nest, :one)
 }
 
@@ -411,29 +425,39 @@ fn Session.seat_to_help(self) -> Seat {
   if @opponent is :friend { @game.to_move } else { :one }
 }
 
+fn Session.fresh_listing(edit self) -> Listing {
+  Listing { offers: handicap.offers(@nest_to_tilt(), edit @worths), helped: @seat_to_help() }
+}
+
 fn Session.list_handicaps(edit self) {
+  claim @answers_list_handicaps(old self)
+  claim if (old self).is_in_order() { @is_in_order() }
+
   nest = @nest_to_tilt()
-  offers = handicap.offers(nest, edit @worths)
-  if offers.is_empty() {
+  listing = @fresh_listing()
+  if listing.offers.is_empty() {
+    @listed = none
     return Console.print("No handicap makes this winnable nest easier: {wording.nest(nest)}")
   }
 
-  helped = if @opponent is :friend { @name(@seat_to_help()) } else { "you" }
+  helped = if @opponent is :friend { @name(listing.helped) } else { "you" }
   Console.print("Ways to give {helped} a better chance with {wording.nest(nest)}")
-  for at, offer in offers { Console.print("  {at + 1}. {offer.describe()}") }
+  for at, offer in listing.offers { Console.print("  {at + 1}. {offer.describe()}") }
   Console.print("To start a game with one, type its number after handicap, like handicap 1.")
+  @listed = listing
 }
 
 fn Session.take_handicap(edit self, number: Int) {
+  proved require @is_in_order()
   claim @answers_handicap(old self, number)
-  claim if (old self).is_in_order() { @is_in_order() }
+  claim @is_in_order()
 
-  offers = handicap.offers(@nest_to_tilt(), edit @worths)
-  if not (1 <= number <= offers.size) { return Console.print(Mistake.handicap.advice) }
+  listing = @listed else @fresh_listing()
+  if not (1 <= number <= listing.offers.size) { return Console.print(Mistake.handicap.advice) }
 
-  offer = offers[number - 1]
+  offer = listing.offers[number - 1]
   Console.print(offer.describe())
-  @in_force = Handicap { offer, helped: @seat_to_help() }
+  @in_force = Handicap { offer, helped: listing.helped }
   @restart()
 }
 

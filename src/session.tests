@@ -6,7 +6,7 @@ import ./model { Move }
 type Player = Int where 1 <= it <= 2
 data Played { player: Player, nest: List<Int>, move: Move }
 data Tilt { helped: Player, starter: Player }
-data Listing { helped: Player, offers: List<model.Handicap> }
+data Choices { helped: Player, offers: List<model.Handicap> }
 
 type Sitting {
   opponent: Text,
@@ -15,7 +15,7 @@ type Sitting {
   player: Player = 1,
   played: List<Played> = [],
   tilt: Tilt? = none,            // The handicap that's in force.
-  listing: Listing? = none,      // The last list of handicaps that was shown.
+  listing: Choices? = none,      // The last list of handicaps that was shown.
   to_ask: List<List<Int>> = [],  // What's left of the quiz, from the question that's showing.
   is_helped: Bool = false,
   points: Int = 0,
@@ -225,10 +225,10 @@ fn Sitting.expect_review(edit self) {
 
 fn Sitting.expect_handicap(edit self, number: Int?) {
   nest = copy if @is_over() { @start } else { @nest }
-  Listing { helped, offers } = if number is not none and @listing is some(shown) {
+  Choices { helped, offers } = if number is not none and @listing is some(shown) {
     copy shown
   } else {
-    Listing {
+    Choices {
       helped: if @opponent == "friend" { @player } else { 1 },
       offers: model.handicaps(nest, edit @seen),
     }
@@ -245,7 +245,7 @@ fn Sitting.expect_handicap(edit self, number: Int?) {
     @listing = none
     @expect_line("No handicap makes this winnable nest easier: {model.shown(nest)}")
   } else {
-    @listing = Listing { helped, offers }
+    @listing = Choices { helped, offers }
     name = if @opponent == "friend" { @name(helped) } else { "you" }
     @expect_line("Ways to give {name} a better chance with {model.shown(nest)}")
     for at, offer in offers { @expect_line("  {at + 1}. {offer.wording}") }

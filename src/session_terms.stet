@@ -11,6 +11,10 @@ pub spec fn Session.is_in_order(self) -> Bool {
     and if @in_force is some(taken) {
       taken.offer.nest == @game.first_nest() and not is_hens(taken.helped, @opponent)
     }
+    and if @listed is some(listing) {
+      not is_hens(listing.helped, @opponent)
+        and every offer in listing.offers { eggs.can_crack(offer.nest) }
+    }
 }
 
 spec fn is_slip(turn: Turn) -> Bool {
@@ -52,8 +56,8 @@ spec fn Session.keeps_game(self, before: Session) -> Bool {
   @game == before.game and @in_force == before.in_force and @opponent == before.opponent
 }
 
-// This leaves out the quiz, which has claims of its own, and the worths, which are proved right
-// whatever they remember.
+// This leaves out the quiz and the list of handicaps, which have claims of their own, and the
+// worths, which are proved right whatever they remember.
 spec fn Session.is_unchanged(self, before: Session) -> Bool {
   @keeps_game(before) and @level == before.level and identical(@rng, before.rng)
 }
@@ -140,21 +144,45 @@ spec fn Session.answers_attempt(self, before: Session, attempt: Attempt) -> Bool
     and @goes_on_from(was.turns + [turn], eggs.hatched(was.nest, turn.crack), was.to_move.other())
 }
 
-// A number that's on the list starts that offer and puts it in force. Any other changes nothing.
-spec fn Session.answers_handicap(self, before: Session, number: Int) -> Bool {
-  was = before.game
-  tilted = if eggs.can_crack(was.nest) { was.nest } else { was.first_nest() }
-  helped = if before.opponent is :friend { was.to_move } else { Seat.one }
+// These are changes to the nest as it stands, or to the starting nest once the game is over.
+spec fn Session.is_tilted_by(self, nest: [Egg], offers: [Offer]) -> Bool {
+  tilted = if eggs.can_crack(@game.nest) { @game.nest } else { @game.first_nest() }
+  nest == tilted and every offer in offers { offer.change.leads(tilted, offer.nest) }
+}
+
+spec fn Session.seat_in_need(self) -> Seat {
+  if @opponent is :friend { @game.to_move } else { :one }
+}
+
+// What's offered replaces the list, and if nothing is, there's no list.
+spec fn Session.answers_list_handicaps(self, before: Session) -> Bool {
   any handicap.offers(nest, _) returned offers {
-    nest == tilted
-      and if offers.get(number - 1) is some(offer) {
-        offer.change.leads(tilted, @game.first_nest())
-          and @starts(offer, helped)
-          and @in_force == Handicap { offer, helped }
+    before.is_tilted_by(nest, offers)
+      and if @listed is some(listing) {
+        not offers.is_empty()
+          and listing.offers == offers
+          and listing.helped == before.seat_in_need()
       } else {
-        @is_unchanged(before)
+        offers.is_empty()
       }
   }
+}
+
+// A number picks from the last list. With no list, it picks from what would be listed now.
+spec fn Session.answers_handicap(self, before: Session, number: Int) -> Bool {
+  if before.listed is some(listing) {
+    @picks(before, number, listing.offers, listing.helped)
+  } else {
+    any handicap.offers(nest, _) returned offers {
+      before.is_tilted_by(nest, offers) and @picks(before, number, offers, before.seat_in_need())
+    }
+  }
+}
+
+// A number that's on the list starts that offer and puts it in force. Any other changes nothing.
+spec fn Session.picks(self, before: Session, number: Int, offers: [Offer], helped: Seat) -> Bool {
+  offer = offers.get(number - 1) else return @is_unchanged(before)
+  @starts(offer, helped) and @in_force == Handicap { offer, helped }
 }
 
 spec fn Session.starts(self, offer: Offer, helped: Seat) -> Bool {
