@@ -1516,3 +1516,55 @@ test "between friends, a listed handicap is for the player that the list named" 
       """
   })
 }
+
+test "a beaten friend is told to go first, and friends' sides aren't judged" with scenarios {
+  with_game(() => {
+    lines: List<Str> = [
+      "nest 4 4", "hint", "2 x 2", "2 x 2", "review", "nest 4", "second", "2 x 2", "review",
+      "handicap", "nest 4 6", "handicap", "2 x 2", "2 x 3", "2 x 2", "handicap",
+    ]
+    expect answers(lines, "--opponent friend") == """
+        Nest: (4) (4)
+      Player 1, your turn.
+      No crack wins against perfect play. Type why to see the reason.
+      Player 1 cracked 4 = 2 x 2, and out came 3 and 3.
+        Nest: (4)   primes: 3 3
+      Player 2, your turn.
+      Player 2 cracked 4 = 2 x 2, and out came 3 and 3.
+        Nest: nothing to crack   primes: 3 3 3 3
+      Player 2 cracked the last egg and won!
+      Type again or new.
+      1. (4) (4)
+         Player 1 cracked 4 = 2 x 2: no crack would have won
+      2. (4)   primes: 3 3
+         Player 2 cracked 4 = 2 x 2: a winning crack
+        Nest: (4)
+      Player 1, your turn.
+        Nest: (4)
+      Player 2, your turn.
+      Player 2 cracked 4 = 2 x 2, and out came 3 and 3.
+        Nest: nothing to crack   primes: 3 3
+      Player 2 cracked the last egg and won!
+      Type again or new.
+      1. (4)
+         Player 2 cracked 4 = 2 x 2: a winning crack
+      No handicap makes this winnable nest easier: (4)
+      Player 1 can win it by going first.
+        Nest: (4) (6)
+      Player 1, your turn.
+      No handicap makes this winnable nest easier: (4) (6)
+      Player 1 cracked 4 = 2 x 2, and out came 3 and 3.
+        Nest: (6)   primes: 3 3
+      Player 2, your turn.
+      Player 2 cracked 6 = 2 x 3, and out came 3 and 4.
+        Nest: (4)   primes: 3 3 3
+      Player 1, your turn.
+      Player 1 cracked 4 = 2 x 2, and out came 3 and 3.
+        Nest: nothing to crack   primes: 3 3 3 3 3
+      Player 1 cracked the last egg and won!
+      Type again or new.
+      No handicap makes this winnable nest easier: (4) (6)
+      Player 2 can win it by going first.
+      """
+  })
+}
