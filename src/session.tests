@@ -244,6 +244,9 @@ fn Sitting.expect_handicap(edit self, number: Int?) {
   } else if offers.is_empty() {
     @listing = none
     @expect_line("No handicap makes this winnable nest easier: {model.shown(nest)}")
+    if @opponent == "friend" and @is_over() {
+      @expect_line("Player {3 - @played[@played.size - 1].player} can win it by going first.")
+    }
   } else {
     @listing = Choices { helped, offers }
     name = if @opponent == "friend" { @name(helped) } else { "you" }
@@ -536,4 +539,22 @@ test "a student who loses has missed a win, and their count is what review shows
   summary = printed.first_where(line => line.starts_with("The coach spotted")) else "0"
   expect summary.words().filter_map(word => word.to_int()).first() == shown
   expect shown > 0 or printed.has("You cracked the last egg and won!")
+}
+
+test "a beaten friend is always shown a way to win, for every two eggs up to 16" {
+  var (session, sitting) = start_both(:friend, 1), rng = random.new(1)
+  for a in 4..=16 {
+    if not model.has_factors(a) { continue }
+    for b in 2..=16 {
+      sitting.type_into(edit session, "nest {a} {b}")
+      if rng.chance(0.5) { sitting.type_into(edit session, "second") }
+      while rng.choice(model.moves(sitting.nest)) is some(move) {
+        sitting.type_into(edit session, "{move.small} x {move.large}")
+      }
+
+      start = Console.print.calls.size
+      sitting.type_into(edit session, "handicap")
+      expect printed_since(start).any(line => line.contains("Player {sitting.player} "))
+    }
+  }
 }
