@@ -81,6 +81,9 @@ been played since. To stack handicaps, type `handicap` again, which replaces the
 `mystery`, `opponent`, an accepted `nest` and a `handicap` that offers nothing forget the list. With
 no list, a number picks from what `handicap` would show now.
 
+If no handicap would help once a game between friends is over, the loser is told that they can win
+by going first.
+
 ## Quizzes and worksheets
 `quiz` deals ten different nests in a random order: five as `new` would, and five that no crack
 wins. It reads and remembers a level as `new` does. To set your own nests, put slashes between them.

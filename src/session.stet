@@ -437,7 +437,12 @@ fn Session.list_handicaps(edit self) {
   listing = @fresh_listing()
   if listing.offers.is_empty() {
     @listed = none
-    return Console.print("No handicap makes this winnable nest easier: {wording.nest(nest)}")
+    Console.print("No handicap makes this winnable nest easier: {wording.nest(nest)}")
+    if @opponent is :friend and @game.winner() is not none {
+      Console.print("{@name(listing.helped)} can win it by going first.")
+    }
+
+    return
   }
 
   helped = if @opponent is :friend { @name(listing.helped) } else { "you" }

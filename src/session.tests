@@ -542,19 +542,18 @@ test "a student who loses has missed a win, and their count is what review shows
 }
 
 test "a beaten friend is always shown a way to win, for every two eggs up to 16" {
-  var (session, sitting) = start_both(:friend, 1), rng = random.new(1)
-  for a in 4..=16 {
-    if not model.has_factors(a) { continue }
-    for b in 2..=16 {
-      sitting.type_into(edit session, "nest {a} {b}")
-      if rng.chance(0.5) { sitting.type_into(edit session, "second") }
-      while rng.choice(model.moves(sitting.nest)) is some(move) {
-        sitting.type_into(edit session, "{move.small} x {move.large}")
-      }
-
-      start = Console.print.calls.size
-      sitting.type_into(edit session, "handicap")
-      expect printed_since(start).any(line => line.contains("Player {sitting.player} "))
+  a = each(4, 6, 8, 9, 10, 12, 14, 15, 16)
+  goes_second = each(false, true)
+  var (session, sitting) = start_both(:friend, 1), rng = random.new(a)
+  for b in 2..=16 {
+    sitting.type_into(edit session, "nest {a} {b}")
+    if goes_second { sitting.type_into(edit session, "second") }
+    while rng.choice(model.moves(sitting.nest)) is some(move) {
+      sitting.type_into(edit session, "{move.small} x {move.large}")
     }
+
+    start = Console.print.calls.size
+    sitting.type_into(edit session, "handicap")
+    expect printed_since(start).any(line => line.contains("Player {sitting.player} "))
   }
 }
