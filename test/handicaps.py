@@ -1,6 +1,7 @@
 #!/usr/bin/env python3
 """Lists and takes handicaps on very large nests, which should take a few seconds at most."""
 import os
+import random
 import resource
 import subprocess
 
@@ -87,3 +88,18 @@ for nest, line, expected in [
     printed, seconds = play(nest, [line])
     assert expected in printed, (nest, line)
     assert seconds < 8, f"{line} took {seconds:.1f} s on {nest}"
+
+# From a crowd of twins to a few huge eggs, a handicap costs about as much as a hint. Going over the
+# whole nest again for each egg would cost far more, in time or in memory.
+rng = random.Random(1)
+for count, digits in [(50_000, 3), (20_000, 5), (3000, 7), (500, 9), (50, 12)]:
+    nest = [rng.randrange(2, 10**digits) for _ in range(count)]
+    _, hint_seconds = play(nest, ["hint"])
+    for lines in [["handicap 1"], ["handicap", "handicap 1", "handicap 2", "again"]]:
+        _, seconds = play(nest, lines)
+        assert seconds < 4 * hint_seconds + 2, (
+            f"{lines} took {seconds:.1f} s and hint {hint_seconds:.1f} s, on {count} eggs"
+        )
+
+peak_kilobytes = resource.getrusage(resource.RUSAGE_CHILDREN).ru_maxrss
+assert peak_kilobytes < 200_000, peak_kilobytes
