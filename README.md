@@ -47,8 +47,13 @@ An egg's worth is its Sprague-Grundy value, and cancelling tokens is xor.
 | `rules`, `help`, `quit` | |
 
 An egg is a whole number from 2 to 999999999999. A `nest`, `tree`, `quiz` or `sheet` line with a
-larger one is refused. Even the largest takes under a second to work out, but a nest of a hundred
-that large takes about a minute for a hint and a handicap.
+larger one is refused. Even the largest takes under a second to work out. A nest of a hundred that
+large takes about two seconds for a hint or a handicap, and so do the 100,000 eggs from 2 up.
+
+Larger nests are still slow: a thousand of the largest eggs take about 15 seconds, and in a crowd of
+small ones the wait grows with the square of their number. So is looking back over a long game of
+huge eggs. `review` and the count at the end of a game judge each crack afresh, which takes nearly
+half a second a crack while a hundred of the largest eggs are in the nest.
 
 Write numbers without commas. In any of those lines, a comma with a digit just before it and
 exactly three digits just after it refuses the whole line, as in `nest 2,048` or `nest 12,144`.
@@ -211,4 +216,5 @@ the game's other commands apply only outside one.
 The tests compare with a plain search of the whole game. src/session.tests plays long random
 sittings against a model, line by line. test/duel.py plays 60 games against the built program, and
 test/crowd.py times it on a nest of 2,000 eggs, on a few of the largest, and on a quiz of 100,000
-questions.
+questions. test/handicaps.py checks that a handicap costs about as much as a hint, on nests from a
+hundred of the largest eggs to 50,000 small ones.

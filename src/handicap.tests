@@ -31,21 +31,35 @@ test "a full search wins every offer, and a lost nest always gets one" (small: [
   found = offers(small.map(egg => egg), edit worths)
   expect model.is_win(small.map(egg => egg)) or not found.is_empty()
   for offer in found {
-    expect model.is_win(offer.nest.map(egg => egg)) == (offer.change is not :go_second)
+    expect model.is_win(offer.make_nest().map(egg => egg)) == (offer.change is not :go_second)
   }
+}
+
+fn modeled(nest: [Egg], edit worths: Worths) -> List<model.Handicap> {
+  offers(nest, edit worths).map(offer => model.Handicap {
+    wording: offer.describe(),
+    nest: offer.make_nest().map(egg => Int(egg)).sorted(),
+    goes_second: offer.change is :go_second,
+  })
 }
 
 test "the offers and their odds are the model's, for every two eggs up to 30" {
   var worths = Worths.new(), seen = Map<List<Int>, Bool>()
   for a in 2..=30 {
     for b in 2..=30 {
-      found = offers([a, b], edit worths).map(offer => model.Handicap {
-        wording: offer.describe(),
-        nest: offer.nest.map(egg => Int(egg)).sorted(),
-        goes_second: offer.change is :go_second,
-      })
+      expect modeled([a, b], edit worths) == model.handicaps([a, b], edit seen)
+    }
+  }
+}
 
-      expect found == model.handicaps([a, b], edit seen)
+test "twins, triplets and spare eggs that are there already get the model's odds" {
+  var worths = Worths.new(), seen = Map<List<Int>, Bool>()
+  kinds: List<Egg> = [4, 6, 7, 12, 30]
+  for a in kinds {
+    for b in kinds {
+      for c in kinds {
+        expect modeled([a, b, c], edit worths) == model.handicaps([a, b, c], edit seen)
+      }
     }
   }
 }

@@ -269,7 +269,7 @@ fn Session.restart(edit self) {
   claim if (old self).is_in_order() { @is_in_order() }
 
   Handicap { offer, helped } = @in_force else return @begin(@game.first_nest(), :one)
-  @begin(offer.nest, if offer.change is :go_second { helped.other() } else { helped })
+  @begin(offer.make_nest(), if offer.change is :go_second { helped.other() } else { helped })
 }
 
 fn Session.begin(edit self, nest: [Egg], starter: Seat) {

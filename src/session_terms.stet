@@ -9,11 +9,11 @@ pub spec fn Session.is_in_order(self) -> Bool {
     and not (is_hens(@game.to_move, @opponent) and eggs.can_crack(@game.nest))
     and every turn in @game.turns { turn.seat is :one or is_up_to_strength(turn, @opponent) }
     and if @in_force is some(taken) {
-      taken.offer.nest == @game.first_nest() and not is_hens(taken.helped, @opponent)
+      taken.offer.nest() == @game.first_nest() and not is_hens(taken.helped, @opponent)
     }
     and if @listed is some(listing) {
       not is_hens(listing.helped, @opponent)
-        and every offer in listing.offers { eggs.can_crack(offer.nest) }
+        and every offer in listing.offers { eggs.can_crack(offer.nest()) }
     }
 }
 
@@ -147,7 +147,7 @@ spec fn Session.answers_attempt(self, before: Session, attempt: Attempt) -> Bool
 // These are changes to the nest as it stands, or to the starting nest once the game is over.
 spec fn Session.is_tilted_by(self, nest: [Egg], offers: [Offer]) -> Bool {
   tilted = if eggs.can_crack(@game.nest) { @game.nest } else { @game.first_nest() }
-  nest == tilted and every offer in offers { offer.change.leads(tilted, offer.nest) }
+  nest == tilted and every offer in offers { offer.change.leads(tilted, offer.nest()) }
 }
 
 spec fn Session.seat_in_need(self) -> Seat {
@@ -187,7 +187,7 @@ spec fn Session.picks(self, before: Session, number: Int, offers: [Offer], helpe
 
 spec fn Session.starts(self, offer: Offer, helped: Seat) -> Bool {
   starter = if offer.change is :go_second { helped.other() } else { helped }
-  @goes_on_from([], offer.nest, starter) and @game.favors(helped)
+  @goes_on_from([], offer.nest(), starter) and @game.favors(helped)
 }
 
 spec fn is_missed_by(turn: Turn, seat: Seat) -> Bool { turn.seat == seat and is_slip(turn) }

@@ -31,6 +31,9 @@ pub spec fn can_leave(egg: Egg, left: Worth) -> Bool {
 // What a crack leaves is the worth of its two chicks together.
 pub spec fn left_by(crack: Crack) -> Worth { worth(crack.small + 1) ^ worth(crack.large + 1) }
 
+// A crack swaps one egg's worth for its chicks'. It wins just when that swing is the nest's worth.
+pub spec fn swing(crack: Crack) -> Worth { worth(crack.egg) ^ left_by(crack) }
+
 pub spec fn nest_worth(nest: [Egg]) -> Worth {
   last = nest.last() else return 0
   nest_worth(nest[..nest.size - 1]) ^ worth(last)
@@ -69,6 +72,12 @@ pub fn Worths.left_by(edit self, crack: Crack) -> Worth {
   @of_egg(crack.small_chick()) ^ @of_egg(crack.large_chick())
 }
 
+pub fn Worths.swing(edit self, crack: Crack) -> Worth {
+  claim result == swing(crack)
+
+  @of_egg(crack.egg) ^ @left_by(crack)
+}
+
 pub fn Worths.of_nest(edit self, nest: [Egg]) -> Worth {
   claim result == nest_worth(nest)
 
@@ -105,7 +114,7 @@ pub fn Worths.winning_cracks(edit self, nest: [Egg]) -> List<Crack> {
 
     // A crack only swaps one egg's worth for its chicks', so the rest needn't be added up again.
     proof winning_crack_cancels(nest, crack)
-    if (total ^ @of_egg(crack.egg) ^ @left_by(crack)) == 0 { winning.push(crack) }
+    if @swing(crack) == total { winning.push(crack) }
   }
 
   winning

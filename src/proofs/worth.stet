@@ -39,11 +39,11 @@ proof fn worth_is_first_gap(egg: Egg) {
   worth_is_small(egg)
 }
 
-proof fn worth_after_push(nest: [Egg], egg: Egg) {
+pub proof fn worth_after_push(nest: [Egg], egg: Egg) {
   claim nest_worth(nest + [egg]) == nest_worth(nest) ^ worth(egg)
 }
 
-proof fn worth_without(nest: [Egg], at: Int) {
+pub proof fn worth_without(nest: [Egg], at: Int) {
   require 0 <= at < nest.size
   claim nest_worth(nest.without(at)) == nest_worth(nest) ^ worth(nest[at])
 
@@ -128,10 +128,9 @@ proof fn worth_tells_who_wins(nest: [Egg]) {
   if nest_worth(nest) != 0 { can_be_balanced(nest) }
 }
 
-proof fn winning_crack_cancels(nest: [Egg], crack: Crack) {
+pub proof fn winning_crack_cancels(nest: [Egg], crack: Crack) {
   require nest.has(crack.egg)
-  claim eggs.is_winning(nest, crack)
-    == ((nest_worth(nest) ^ worth(crack.egg) ^ left_by(crack)) == 0)
+  claim eggs.is_winning(nest, crack) == (swing(crack) == nest_worth(nest))
 
   worth_after_crack(nest, crack)
   worth_tells_who_wins(eggs.hatched(nest, crack))
