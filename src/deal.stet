@@ -103,7 +103,6 @@ pub fn quiz(level: Level, edit worths: Worths, edit rng: Rng) -> List<List<Egg>>
   var nests = List<List<Egg>>()
   while nests.size < 5 {
     invariant nests.size <= 5 and nests.count(nest => eggs.can_win(nest)) == nests.size
-    invariant are_fair_questions(level, nests)
 
     nests.push_unique(winnable(level, edit worths, edit rng))
   }

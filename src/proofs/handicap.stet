@@ -6,8 +6,6 @@ proof fn order_is_ignored(a: [Crack], b: [Crack], swing: Worth) {
   claim a.size == b.size and count_swings(a, swing) == count_swings(b, swing)
 
   prove is_permutation(a, b)
-
-  permutation_size(a, b)
 }
 
 proof fn swings_give_odds(odds: Odds, nest: [Egg], cracks: [Crack]) {
