@@ -67,7 +67,7 @@ pub fn winning_moves(nest: [Int], edit seen: Map<List<Int>, Bool>) -> List<Move>
   winning
 }
 
-// The moves that a Hen of that name picks among, as NOTES.md has it.
+// The moves that a Hen of that name picks among, as README.md has it.
 pub fn hen_moves(name: Str, nest: [Int], edit seen: Map<List<Int>, Bool>) -> List<Move> {
   are_small = nest.all(egg => egg <= 20 or not has_factors(egg))
   looks_ahead = name == "perfect" or (name == "clever" and are_small)
