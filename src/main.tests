@@ -500,7 +500,10 @@ test "a seed repeats a sitting, and without one each sitting is new" with scenar
 }
 
 test "a wrong option is refused" with scenarios {
-  with_game(() => { expect run_command("--level silly").exit_code == 2 })
+  with_game(() => {
+    refused = run_command("--level silly")
+    expect refused.exit_code == 2 and refused.stdout == "" and refused.stderr.contains("level")
+  })
 }
 
 type Factor = Int where 1 <= it <= 6
@@ -1565,6 +1568,222 @@ test "a beaten friend is told to go first, and friends' sides aren't judged" wit
       Type again or new.
       No handicap makes this winnable nest easier: (4) (6)
       Player 2 can win it by going first.
+      """
+  })
+}
+
+test "the coach takes a game's eggs in the order that they were typed, and a quiz's by size"
+    with scenarios {
+  with_game(() => {
+    lines: List<Str> = [
+      "nest 15 9", "hint", "why", "quiz 15 9", "hint", "stop", "again", "hint", "nest 9 15", "hint",
+      "nest 26 12 30 4 8", "hint", "nest 26 8 4", "why",
+    ]
+    expect answers(lines) == """
+        Nest: (9) (15)
+      Your turn.
+      There's a winning way to crack 15. Type why to see it.
+      Each egg has a worth, paid in tokens of 1, 2, 4 and so on. Primes are worth 0.
+        (9) is worth 1: [1]
+        (15) is worth 0: no tokens
+      Equal tokens cancel in pairs, which leaves [1].
+      Crack 15 = 3 x 5. Its chicks 4 and 6 are worth 1 and 0.
+      That swaps no tokens for [1], and then nothing is left over.
+      Any reply leaves a token over. Pair them up each turn, and you'll crack last.
+      Question 1 of 1: (9) (15)
+      Crack an egg to win, or type second.
+      There's a winning way to crack 9. Type why to see it.
+      Score: 0 of 1.
+      Type quiz missed to retry 1.
+      Back to your game.
+        Nest: (9) (15)
+      Your turn.
+        Nest: (9) (15)
+      Your turn.
+      There's a winning way to crack 15. Type why to see it.
+        Nest: (9) (15)
+      Your turn.
+      There's a winning way to crack 9. Type why to see it.
+        Nest: (4) (8) (12) (26) (30)
+      Your turn.
+      No crack wins against perfect play. Type why to see the reason.
+      Type second, and you can win.
+        Nest: (4) (8) (26)
+      Your turn.
+      Each egg has a worth, paid in tokens of 1, 2, 4 and so on. Primes are worth 0.
+        (4) is worth 1: [1]
+        (8) is worth 1: [1]
+        (26) is worth 1: [1]
+      Equal tokens cancel in pairs, which leaves [1].
+      Crack 26 = 2 x 13. Its chicks 3 and 14 are worth 0 and 0.
+      That swaps [1] for no tokens, and then nothing is left over.
+      Any reply leaves a token over. Pair them up each turn, and you'll crack last.
+      """
+  })
+}
+
+test "hints and reviews take the typed eggs in order, ahead of any that hatched" with scenarios {
+  with_game(() => {
+    lines: List<Str> = [
+      "nest 80 66 6", "hint", "2 x 3", "hint", "undo", "2 x 33", "review", "nest 9 8 14 6", "2 x 3",
+      "hint", "review",
+    ]
+    expect answers(lines, "--opponent friend") == """
+        Nest: (6) (66) (80)
+      Player 1, your turn.
+      There's a winning way to crack 80. Type why to see it.
+      Player 1 cracked 6 = 2 x 3, and out came 3 and 4.
+        Nest: (4) (66) (80)   primes: 3
+      Player 2, your turn.
+      There's a winning way to crack 80. Type why to see it.
+      Took back 6 = 2 x 3.
+        Nest: (6) (66) (80)
+      Player 1, your turn.
+      Player 1 cracked 66 = 2 x 33, and out came 3 and 34.
+        Nest: (6) (34) (80)   primes: 3
+      Player 2, your turn.
+      1. (6) (66) (80)
+         Player 1 cracked 66 = 2 x 33: missed a win, as 80 = 2 x 40 wins
+        Nest: (6) (8) (9) (14)
+      Player 1, your turn.
+      Player 1 cracked 6 = 2 x 3, and out came 3 and 4.
+        Nest: (4) (8) (9) (14)   primes: 3
+      Player 2, your turn.
+      There's a winning way to crack 9. Type why to see it.
+      1. (6) (8) (9) (14)
+         Player 1 cracked 6 = 2 x 3: no crack would have won
+      """
+  })
+}
+
+test "after several fouls, a crack is played however it's written" with scenarios {
+  with_game(() => {
+    lines: List<Str> = [
+      "nest 12 12 24 7",
+      "24 = 4 x 7",
+      "1 x 7",
+      "-3 x -4",
+      "4294967296 x 4294967296",
+      "2 x 2 x 3",
+      "3 4",
+      "12 = 4*3",
+      "Crack 6X2",
+      "4 × 6 = 24",
+      "review",
+    ]
+    expect answers(lines, "--opponent friend") == """
+        Nest: (12) (12) (24)   primes: 7
+      Player 1, your turn.
+      4 x 7 is 28, not 24.
+      7 is prime, so it can't be cracked.
+      Both factors have to be above one.
+      4294967296 x 4294967296 is far from any egg in the nest.
+      Write a crack as two whole factors, like 3 x 4 or 12 = 3 x 4.
+      Write a crack as two whole factors, like 3 x 4 or 12 = 3 x 4.
+      Player 1 cracked 12 = 3 x 4, and out came 4 and 5.
+        Nest: (4) (12) (24)   primes: 5 7
+      Player 2, your turn.
+      Player 2 cracked 12 = 2 x 6, and out came 3 and 7.
+        Nest: (4) (24)   primes: 3 5 7 7
+      Player 1, your turn.
+      Player 1 cracked 24 = 4 x 6, and out came 5 and 7.
+        Nest: (4)   primes: 3 5 5 7 7 7
+      Player 2, your turn.
+      1. (12) (12) (24)   primes: 7
+         Player 1 cracked 12 = 3 x 4: missed a win, as 24 = 2 x 12 wins
+      2. (4) (12) (24)   primes: 5 7
+         Player 2 cracked 12 = 2 x 6: a winning crack
+      3. (4) (24)   primes: 3 5 7 7
+         Player 1 cracked 24 = 4 x 6: no crack would have won
+      """
+  })
+}
+
+test "a command that comes too early or too late is explained" with scenarios {
+  with_game(() => {
+    lines: List<Str> = [
+      "nest 6", "undo", "second", "second", "undo", "2 x 2", "2 x 2", "hint", "why", "", "nest",
+      "undo", "hint",
+    ]
+    expect answers(lines) == """
+        Nest: (6)
+      Your turn.
+      There's no crack of yours to take back.
+        Nest: (6)
+      The Hen cracked 6 = 2 x 3, and out came 3 and 4.
+        Nest: (4)   primes: 3
+      Your turn.
+      It's too late for that: an egg has been cracked.
+      There's no crack of yours to take back.
+      You cracked 4 = 2 x 2, and out came 3 and 3.
+        Nest: nothing to crack   primes: 3 3 3
+      You cracked the last egg and won!
+      Type again or new.
+      This game is over. Type again or new.
+      This game is over. Type again or new.
+      This game is over. Type again or new.
+        Nest: nothing to crack   primes: 3 3 3
+      You cracked the last egg and won!
+      Type again or new.
+        Nest: nothing to crack   primes: 3 3 3
+      You cracked the last egg and won!
+      Type again or new.
+      Took back 4 = 2 x 2.
+        Nest: (4)   primes: 3
+      Your turn.
+      There's a winning way to crack 4. Type why to see it.
+      """
+  })
+}
+
+test "a tree is drawn to the depth that's asked for, and a bad tree line is explained"
+    with scenarios {
+  with_game(() => {
+    lines: List<Str> = ["tree 13", "tree 15 3", "tree 9", "tree", "tree 24 0", "tree 1 2 3"]
+    expect answers(lines) == """
+      13 is prime. It can't be cracked, so it's worth 0.
+      (15) worth 0
+      └─ 3 x 5 hatches 4 and 6, leaving 1
+         ├─ (4) worth 1
+         │  └─ 2 x 2 hatches 3 and 3, leaving 0
+         └─ (6) worth 0
+            └─ 2 x 3 hatches 3 and 4, leaving 1
+               └─ (4) worth 1, as above
+      A crack leaves the worth of its two chicks, once equal tokens have cancelled.
+      The cracks of 15 leave 1.
+      Counting from 0, the first number missing is 0, so that's its worth.
+      (9) worth 1
+      └─ 3 x 3 hatches 4 and 4, leaving 0
+         └─ (4) worth 1
+            └─ 2 x 2 hatches 3 and 3, leaving 0
+      A crack leaves the worth of its two chicks, once equal tokens have cancelled.
+      The cracks of 9 leave 0.
+      Counting from 0, the first number missing is 1, so that's its worth.
+      Name an egg, like tree 24. To see three generations, type tree 24 3.
+      Name an egg, like tree 24. To see three generations, type tree 24 3.
+      Name an egg, like tree 24. To see three generations, type tree 24 3.
+      """
+  })
+}
+
+test "rules and quit work in a quiz, and quitting gives no score" with scenarios {
+  with_game(() => {
+    lines: List<Str> = [
+      "opponent fox", "quiz 12", "rules", "", "12 = 3 x 5", "nest 7", "quiz 7", "quit", "look",
+    ]
+    expect answers(lines) == """
+      The opponents are sleepy, clever, perfect and friend.
+      Question 1 of 1: (12)
+      Crack an egg to win, or type second.
+      Take turns to crack an egg into two factors above one. Both factors grow by
+      one as they hatch, so cracking 12 = 3 x 4 puts 4 and 5 in the nest.
+      Primes can't be cracked. The last player to crack an egg wins.
+      Question 1 of 1: (12)
+      Crack an egg to win, or type second.
+      3 x 5 is 15, not 12.
+      Finish the quiz first, or type stop.
+      Primes can't be cracked, so a nest needs some other egg too.
+      Goodbye!
       """
   })
 }
