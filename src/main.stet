@@ -2,6 +2,7 @@ import cli
 import io
 import ./command { Opponent }
 import ./deal { Level }
+import ./help
 import ./session { Session }
 
 // Cracking Number Eggs, a factoring duel. Type help in the game for its commands.
@@ -24,7 +25,7 @@ fn play(options: Options) {
   claim before Session.obey(_, order) { last command.parse returned order }
   claim after command.parse returned order { Session.obey(command: order) called }
 
-  Console.print("CRACKING NUMBER EGGS\n{session.rules}")
+  Console.print("CRACKING NUMBER EGGS\n{help.rules}")
   Console.print("Type a crack as its two factors, like 3 x 4, or type help.\n")
   var sitting =
     Session.start(options.opponent, options.level, options.seed else Random.below(Int.max_value()))

@@ -1,0 +1,144 @@
+// How a Session starts a game, plays its cracks and shows where it stands.
+part of session
+
+fn Session.deal_winnable(edit self) {
+  claim @game.to_move is :one and eggs.can_win(@game.nest)
+  claim @has_winnable_deal()
+  claim @in_force is none and @listed is none and @is_in_order()
+
+  nest = deal.winnable(@level, edit @worths, edit @rng)
+  Console.print("A new {@level.name} nest. It's winnable, if you find the right first crack.")
+  @begin_afresh(nest)
+}
+
+fn Session.deal_mystery(edit self) {
+  claim @has_mystery_deal()
+  claim @in_force is none and @listed is none and @is_in_order()
+
+  nest = deal.mystery(@level, edit @worths, edit @rng)
+  Console.print("A mystery nest. Crack an egg if you think it pays to go first, or type second.")
+  @begin_afresh(nest)
+}
+
+fn Session.use_nest(edit self, nest: [Egg]) {
+  claim @answers_nest(old self, nest)
+  claim @in_force == if eggs.can_crack(nest) { none } else { old @in_force }
+  claim @listed == if eggs.can_crack(nest) { none } else { old @listed }
+  claim if (old self).is_in_order() { @is_in_order() }
+
+  if nest.all(egg => eggs.is_prime(egg)) { return Console.print(Mistake.only_primes.advice) }
+
+  @begin_afresh(nest)
+}
+
+fn Session.go_second(edit self) {
+  claim @answers_second(old self)
+  claim if (old self).is_in_order() { @is_in_order() }
+
+  if not @game.turns.is_empty() {
+    return Console.print("It's too late for that: an egg has been cracked.")
+  }
+
+  @begin(@game.first_nest(), @game.to_move.other())
+}
+
+fn Session.begin_afresh(edit self, nest: [Egg]) {
+  @in_force = none
+  @listed = none
+  @begin(nest, :one)
+}
+
+fn Session.restart(edit self) {
+  proved require if @in_force is some(taken) { not is_hens(taken.helped, @opponent) }
+  claim @answers_again(old self)
+  claim if (old self).is_in_order() { @is_in_order() }
+
+  Handicap { offer, helped } = @in_force else return @begin(@game.first_nest(), :one)
+  @begin(offer.make_nest(), if offer.change is :go_second { helped.other() } else { helped })
+}
+
+fn Session.begin(edit self, nest: [Egg], starter: Seat) {
+  claim @goes_on_from([], nest, starter)
+
+  @game = Game.new(nest, starter)
+  @carry_on()
+}
+
+fn Session.crack(edit self, attempt: Attempt) {
+  claim @answers_attempt(old self, attempt)
+  claim if (old self).is_in_order() { @is_in_order() }
+
+  crack = game.referee(@game.nest, attempt) catch foul {
+    return Console.print(foul_text(foul, attempt))
+  }
+
+  @play(crack)
+  @carry_on()
+}
+
+fn foul_text(foul: Foul, attempt: Attempt) -> Text {
+  factors = "{attempt.a} x {attempt.b}"
+  match foul {
+    :too_large => "{factors} is far from any egg in the nest."
+    :wrong_product(product, egg) => "{factors} is {product}, not {egg}."
+    :no_such_egg(product) => "{factors} is {product}, and there's no {product} in the nest."
+    :prime(egg) => "{egg} is prime, so it can't be cracked."
+    :small_factor => "Both factors have to be above one."
+  }
+}
+
+fn Session.play(edit self, crack: Crack) {
+  proved require @game.nest.has(crack.egg)
+
+  Console.print(
+    "{@name(@game.to_move)} cracked {wording.equation(crack)}, and out came {wording.chicks(crack)}."
+  )
+  @game.play(crack)
+}
+
+// Lets the Hen move if it's her turn, and then shows where the game stands.
+fn Session.carry_on(edit self) {
+  claim @goes_on_from(old @game.turns, old @game.nest, old @game.to_move)
+  claim if old @game.to_move is :one { @game == old @game }
+  claim if @opponent is :perfect and old @game.to_move is :two and eggs.can_win(old @game.nest) {
+    @game.to_move is :one and not eggs.can_win(@game.nest)
+  }
+
+  claim before hen.choose(_, strength, _, _) { (old @opponent).strength == strength }
+
+  if @game.to_move is :two and @opponent.strength is some(strength) {
+    if hen.choose(@game.nest, strength, edit @worths, edit @rng) is some(crack) {
+      @show_nest()
+      @play(crack)
+    }
+  }
+
+  @show()
+}
+
+// Against the Hen, this takes back her reply too.
+fn Session.undo(edit self) {
+  claim @answers_undo(old self)
+  claim if (old self).is_in_order() { @is_in_order() }
+
+  at = @game.turns.find_last_where(turn => @is_human(turn.seat))
+    else return Console.print("There's no crack of yours to take back.")
+  Console.print("Took back {wording.equation(@game.turns[at].crack)}.")
+  @game.rewind(at)
+  @show()
+}
+
+fn Session.show_nest(self) { Console.print("  Nest: {wording.nest(@game.nest)}") }
+
+fn Session.show(edit self) {
+  @show_nest()
+  if @game.winner() is some(winner) {
+    Console.print("{@name(winner)} cracked the last egg and won!")
+    @mention_missed_wins()
+    Console.print("Type again or new.")
+  } else if @opponent is :friend {
+    Console.print("{@name(@game.to_move)}, your turn.")
+  } else {
+    Console.print("Your turn.")
+  }
+}
