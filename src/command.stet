@@ -2,26 +2,8 @@
 import ./deal { Level }
 import ./eggs { Egg }
 import ./game { Attempt }
-import ./hen { Strength }
+import ./players { Opponent }
 import ./tree { Depth }
-
-pub table Opponent | strength: Strength? {
-  sleepy           | :sleepy
-  clever           | :clever
-  perfect          | :perfect
-  friend           | none
-}
-
-// Each Hen plays at the strength that she's named for, and nobody plays for a friend.
-claim every opponent: Opponent {
-  if opponent.strength is some(strength) {
-    strength.name == opponent.name
-  } else {
-    opponent is :friend
-  }
-}
-
-claim Opponent.friend.strength is none
 
 // Which nests a quiz or a sheet asks about.
 pub type Questions = dealt(Level?) | own(List<List<Egg>>) | missed

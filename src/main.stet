@@ -1,8 +1,9 @@
 import cli
 import io
-import ./command { Opponent }
+import ./command
 import ./deal { Level }
 import ./help
+import ./players { Opponent }
 import ./session { Session }
 
 // Cracking Number Eggs, a factoring duel. Type help in the game for its commands.

@@ -1,13 +1,14 @@
 // A sitting at the game: its state, what each command promises, and which part carries it out.
 import random { Rng }
 import ./coach
-import ./command { Command, Mistake, Opponent, Questions }
+import ./command { Command, Mistake, Questions }
 import ./deal { Level }
 import ./eggs { Crack, Egg }
 import ./game { Attempt, Foul, Game, Seat, Turn }
 import ./handicap { Offer }
 import ./help
 import ./hen
+import ./players { Opponent }
 import ./quiz { Answer, Question, Quiz }
 import ./review
 import ./sheet
@@ -45,7 +46,7 @@ pub fn Session.start(opponent: Opponent, level: Level, seed: Int) -> Session {
     rng: random.new(seed),
   }
 
-  session.introduce_opponent()
+  Console.print(opponent.introduction())
   session.deal_winnable()
   session
 }
@@ -132,11 +133,7 @@ pub fn Session.obey(edit self, command: Command) {
     :nest(nest) => @use_nest(nest)
     :again => @restart()
     :second => @go_second()
-    :opponent(opponent) => {
-      @opponent = opponent
-      @introduce_opponent()
-      @begin_afresh(@game.first_nest())
-    }
+    :opponent(opponent) => @change_opponent(opponent)
     :hint => {
       Console.print(coach.hint(@game.nest, edit @worths))
       @suggest_second()
@@ -159,20 +156,4 @@ pub fn Session.obey(edit self, command: Command) {
   }
 }
 
-table introduction(opponent: Opponent) -> Str {
-  :sleepy  => "The Hen is sleepy, and cracks eggs at random."
-  :clever  => "The Hen is clever, but only looks ahead once the eggs are small."
-  :perfect => "The Hen plays perfectly. Give her one chance, and she'll take it."
-  :friend  => "Two players share the keyboard."
-}
-
-fn Session.introduce_opponent(self) { Console.print(introduction(@opponent)) }
-
-fn Session.name(self, seat: Seat) -> Str {
-  match seat {
-    :one => if @opponent is :friend { "Player 1" } else { "You" }
-    :two => if @opponent is :friend { "Player 2" } else { "The Hen" }
-  }
-}
-
-fn Session.is_human(self, seat: Seat) -> Bool { seat is :one or @opponent is :friend }
+fn Session.player(self, seat: Seat) -> players.Player { @opponent.player_in(seat) }

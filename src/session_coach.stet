@@ -1,17 +1,20 @@
 // How a Session coaches its game: advice, the review and the count of missed wins.
 part of session
 
+// Only a student who plays the Hen is coached on whether to go first.
+fn Session.coaches_side(self) -> Bool { @opponent is not :friend }
+
 fn Session.suggest_second(edit self) {
-  if @opponent is not :friend and @game.turns.is_empty() and not @worths.can_win(@game.nest) {
+  if @coaches_side() and @game.turns.is_empty() and not @worths.can_win(@game.nest) {
     Console.print("Type second, and you can win.")
   }
 }
 
-// The choice of side is judged only against the Hen, and only once an egg has been cracked.
+// The choice of side is judged only once an egg has been cracked.
 fn Session.wrong_side(edit self) -> review.WrongSide? {
   claim (result is not none) == @took_wrong_side()
 
-  if @opponent is :friend { return none }
+  if not @coaches_side() { return none }
   review.judge_side(try @game.turns.first(), edit @worths)
 }
 
@@ -22,7 +25,7 @@ fn Session.review(edit self) {
     verdict = review.judge(turn, edit @worths)
     Console.print("{at + 1}. {wording.nest(turn.nest)}")
     Console.print(
-      "   {@name(turn.seat)} cracked {wording.equation(turn.crack)}: {verdict.remark()}"
+      "   {@player(turn.seat).title} cracked {wording.equation(turn.crack)}: {verdict.remark()}"
     )
   }
 }
@@ -61,11 +64,11 @@ fn Session.mention_missed_wins(edit self) {
 
   var counts = List<Text>()
   for seat in Seat.all {
-    if not @is_human(seat) { continue }
+    if not @player(seat).is_human() { continue }
     missed = @count_missed_wins(seat)
     if missed == 0 { continue }
     count = if counts.is_empty() { missed.with_noun("missed win") } else { missed.with_commas() }
-    counts.push(if @opponent is :friend { "{count} by {@name(seat)}" } else { count })
+    counts.push(count + @player(seat).byline)
   }
 
   if not counts.is_empty() {

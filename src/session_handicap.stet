@@ -31,13 +31,13 @@ fn Session.list_handicaps(edit self) {
     @listed = none
     Console.print("No handicap makes this winnable nest easier: {wording.nest(nest)}")
     if @opponent is :friend and @game.winner() is not none {
-      Console.print("{@name(listing.helped)} can win it by going first.")
+      Console.print("{@player(listing.helped).title} can win it by going first.")
     }
 
     return
   }
 
-  helped = if @opponent is :friend { @name(listing.helped) } else { "you" }
+  helped = @player(listing.helped).in_sentence
   Console.print("Ways to give {helped} a better chance with {wording.nest(nest)}")
   for at, offer in listing.offers { Console.print("  {at + 1}. {offer.describe()}") }
   Console.print("To start a game with one, type its number after handicap, like handicap 1.")

@@ -31,6 +31,12 @@ fn Session.use_nest(edit self, nest: [Egg]) {
   @begin_afresh(nest)
 }
 
+fn Session.change_opponent(edit self, opponent: Opponent) {
+  @opponent = opponent
+  Console.print(opponent.introduction())
+  @begin_afresh(@game.first_nest())
+}
+
 fn Session.go_second(edit self) {
   claim @answers_second(old self)
   claim if (old self).is_in_order() { @is_in_order() }
@@ -90,9 +96,8 @@ fn foul_text(foul: Foul, attempt: Attempt) -> Text {
 fn Session.play(edit self, crack: Crack) {
   proved require @game.nest.has(crack.egg)
 
-  Console.print(
-    "{@name(@game.to_move)} cracked {wording.equation(crack)}, and out came {wording.chicks(crack)}."
-  )
+  who = @player(@game.to_move).title
+  Console.print("{who} cracked {wording.equation(crack)}, and out came {wording.chicks(crack)}.")
   @game.play(crack)
 }
 
@@ -121,7 +126,7 @@ fn Session.undo(edit self) {
   claim @answers_undo(old self)
   claim if (old self).is_in_order() { @is_in_order() }
 
-  at = @game.turns.find_last_where(turn => @is_human(turn.seat))
+  at = @game.turns.find_last_where(turn => @player(turn.seat).is_human())
     else return Console.print("There's no crack of yours to take back.")
   Console.print("Took back {wording.equation(@game.turns[at].crack)}.")
   @game.rewind(at)
@@ -133,12 +138,10 @@ fn Session.show_nest(self) { Console.print("  Nest: {wording.nest(@game.nest)}")
 fn Session.show(edit self) {
   @show_nest()
   if @game.winner() is some(winner) {
-    Console.print("{@name(winner)} cracked the last egg and won!")
+    Console.print("{@player(winner).title} cracked the last egg and won!")
     @mention_missed_wins()
     Console.print("Type again or new.")
-  } else if @opponent is :friend {
-    Console.print("{@name(@game.to_move)}, your turn.")
   } else {
-    Console.print("Your turn.")
+    Console.print(@player(@game.to_move).prompt)
   }
 }
