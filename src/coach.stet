@@ -11,15 +11,25 @@ pub fn advice(nest: [Egg], edit worths: Worths) -> Crack? {
   worths.winning_cracks(nest).first()
 }
 
+// How much the student wants to be told.
+pub type Request = hint | why
+
+pub fn respond(request: Request, nest: [Egg], edit worths: Worths) -> Text {
+  match request {
+    :hint => hint(nest, edit worths)
+    :why => explain(nest, edit worths)
+  }
+}
+
 // Gives away the egg, and leaves the factoring to the student.
-pub fn hint(nest: [Egg], edit worths: Worths) -> Text {
+fn hint(nest: [Egg], edit worths: Worths) -> Text {
   crack = advice(nest, edit worths)
     else return "No crack wins against perfect play. Type why to see the reason."
   "There's a winning way to crack {crack.egg}. Type why to see it."
 }
 
 // Explains the xor of the worths as tokens that cancel in pairs, which needs no binary.
-pub fn explain(nest: [Egg], edit worths: Worths) -> Text {
+fn explain(nest: [Egg], edit worths: Worths) -> Text {
   var lines: List<Text> = [
     "Each egg has a worth, paid in tokens of 1, 2, 4 and so on. Primes are worth 0.",
   ]

@@ -1,4 +1,5 @@
 // Reads what the player types.
+import ./coach
 import ./deal { Level }
 import ./eggs { Egg }
 import ./game { Attempt }
@@ -17,8 +18,7 @@ pub type Command =
   | again
   | second
   | opponent(Opponent)
-  | hint
-  | why
+  | ask_coach(coach.Request)
   | tree(Egg, Depth)
   | review
   | list_handicaps
@@ -68,8 +68,8 @@ pub fn parse(line: Str) -> Command {
     ["second"] => :second
     ["opponent", name] => :opponent(Opponent.from_name(name) else fail Mistake.opponent)
     ["opponent", ..] => fail Mistake.opponent
-    ["hint"] => :hint
-    ["why"] => :why
+    ["hint"] => :ask_coach(:hint)
+    ["why"] => :ask_coach(:why)
     ["tree", egg] => :tree(parse_egg(egg), tree.usual_depth)
     ["tree", egg, depth] =>
       :tree(parse_egg(egg), Depth.of(parse_number(depth, :tree)) else fail Mistake.tree)

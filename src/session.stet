@@ -63,7 +63,7 @@ pub fn Session.obey(edit self, command: Command) {
 
   // The coach is asked about the question's nest, or else the nest that's in play.
   claim before coach.advice(nest, _) {
-    command is not :hint | :why
+    command is not :ask_coach(_)
       or nest == if in_quiz { (old @quiz).nest() } else { (old @game).nest }
   }
 
@@ -110,7 +110,7 @@ pub fn Session.obey(edit self, command: Command) {
 
   if @quiz.is_running() and is_for_quiz(command) { return @obey_in_quiz(command) }
 
-  if command is :crack(_) | :hint | :why and @game.winner() is not none {
+  if command is :crack(_) | :ask_coach(_) and @game.winner() is not none {
     // Any attempt is a foul by now, since a legal one would name a crack.
     prove if command is :crack(attempt) {
       every egg in @game.nest { Crack.of(egg, attempt.a, attempt.b) is none }
@@ -134,14 +134,7 @@ pub fn Session.obey(edit self, command: Command) {
     :again => @restart()
     :second => @go_second()
     :opponent(opponent) => @change_opponent(opponent)
-    :hint => {
-      Console.print(coach.hint(@game.nest, edit @worths))
-      @suggest_second()
-    }
-    :why => {
-      Console.print(coach.explain(@game.nest, edit @worths))
-      @suggest_second()
-    }
+    :ask_coach(request) => @ask_coach(request)
     :tree(egg, depth) => Console.print(tree.draw(egg, depth, edit @worths))
     :review => @review()
     :list_handicaps => @list_handicaps()

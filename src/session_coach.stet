@@ -4,7 +4,8 @@ part of session
 // Only a student who plays the Hen is coached on whether to go first.
 fn Session.coaches_side(self) -> Bool { @opponent is not :friend }
 
-fn Session.suggest_second(edit self) {
+fn Session.ask_coach(edit self, request: coach.Request) {
+  Console.print(coach.respond(request, @game.nest, edit @worths))
   if @coaches_side() and @game.turns.is_empty() and not @worths.can_win(@game.nest) {
     Console.print("Type second, and you can win.")
   }

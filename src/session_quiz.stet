@@ -51,13 +51,9 @@ fn Session.obey_in_quiz(edit self, command: Command) {
       @answer_question(:crack(crack))
     }
     :second => @answer_question(:second)
-    :hint => {
+    :ask_coach(request) => {
       @quiz.forfeit_point()
-      Console.print(coach.hint(@quiz.nest(), edit @worths))
-    }
-    :why => {
-      @quiz.forfeit_point()
-      Console.print(coach.explain(@quiz.nest(), edit @worths))
+      Console.print(coach.respond(request, @quiz.nest(), edit @worths))
     }
     :look => @show_quiz()
     :stop => {

@@ -35,7 +35,14 @@ spec fn is_up_to_strength(turn: Turn, opponent: Opponent) -> Bool {
 }
 
 spec fn is_question(command: Command) -> Bool {
-  command is :look | :hint | :why | :tree(_, _) | :review | :list_handicaps | :rules | :help | :quit
+  command is :look
+    | :ask_coach(_)
+    | :tree(_, _)
+    | :review
+    | :list_handicaps
+    | :rules
+    | :help
+    | :quit
 }
 
 spec fn level_named(command: Command) -> Level? {
@@ -225,7 +232,7 @@ spec fn Session.answers_in_quiz(self, before: Session, command: Command) -> Bool
       attempt.b,
     ) is some(crack) and @quiz.records(was, :crack(crack))
     :second => @quiz.records(was, :second)
-    :hint | :why => @quiz.at == was.at
+    :ask_coach(_) => @quiz.at == was.at
       and @quiz.questions
         == was.questions.with_item_at(was.at, Question { ..asked, had_help: true })
     :stop => not @quiz.is_running() and @quiz.questions == was.questions
