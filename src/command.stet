@@ -154,6 +154,6 @@ fn parse_questions(line: Str, name: Str) -> Questions {
 fn parse_question(text: Str) -> List<Egg> {
   nest = words_in(text).map(word => parse_egg(word))
   if nest.is_empty() { fail Mistake.empty_nest }
-  if nest.all(egg => eggs.is_prime(egg)) { fail Mistake.only_primes }
+  if eggs.has_only_primes(nest) { fail Mistake.only_primes }
   nest.sorted()
 }

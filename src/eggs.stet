@@ -71,6 +71,12 @@ pub spec fn can_crack(nest: [Egg]) -> Bool {
   any crack: Crack { nest.has(crack.egg) }
 }
 
+pub fn has_only_primes(nest: [Egg]) -> Bool {
+  claim result == not can_crack(nest)
+
+  nest.all(egg => is_prime(egg))
+}
+
 // Lists every crack that the nest allows. Equal eggs have the same cracks, which are listed once.
 pub fn legal_cracks(nest: [Egg]) -> List<Crack> {
   claim every crack: Crack { result.has(crack) == nest.has(crack.egg) }

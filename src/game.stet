@@ -70,7 +70,7 @@ pub fn Game.winner(self) -> Seat? {
   claim (result is none) == any crack: Crack { @nest.has(crack.egg) }
   claim if result is some(seat) and @turns.last() is some(last) { seat == last.seat }
 
-  if @nest.all(egg => eggs.is_prime(egg)) { @to_move.other() } else { none }
+  if eggs.has_only_primes(@nest) { @to_move.other() } else { none }
 }
 
 // What a player asks to crack. They needn't name the egg, since the factors say which it is.

@@ -26,7 +26,7 @@ fn Session.use_nest(edit self, nest: [Egg]) {
   claim @listed == if eggs.can_crack(nest) { none } else { old @listed }
   claim if (old self).is_in_order() { @is_in_order() }
 
-  if nest.all(egg => eggs.is_prime(egg)) { return Console.print(Mistake.only_primes.advice) }
+  if eggs.has_only_primes(nest) { return Console.print(Mistake.only_primes.advice) }
 
   @begin_afresh(nest)
 }

@@ -1,13 +1,10 @@
 // How a Session runs a quiz, while its game waits.
 part of session
 
-const nothing_to_retry = "There's nothing to retry."
-
 fn Session.start_quiz(edit self, questions: Questions) {
   claim @answers_quiz(old self, questions) and @keeps_game(old self)
 
-  nests = @nests_for(questions)
-  if nests.is_empty() { return Console.print(nothing_to_retry) }
+  nests = @gather_nests(questions) else return
   @quiz = Quiz.new(nests)
   @show_quiz()
 }
@@ -16,22 +13,33 @@ fn Session.print_sheet(edit self, questions: Questions) {
   claim @keeps_game(old self)
   claim before sheet.write(nests, _) { (old self).asks(questions, nests) }
 
-  nests = @nests_for(questions)
-  if nests.is_empty() { return Console.print(nothing_to_retry) }
+  nests = @gather_nests(questions) else return
   Console.print(sheet.write(nests, edit @worths))
 }
 
-fn Session.nests_for(edit self, questions: Questions) -> List<List<Egg>> {
-  claim (old self).asks(questions, result)
+// Returns none if there's nothing to ask, and tells the student so.
+fn Session.gather_nests(edit self, questions: Questions) -> List<List<Egg>>? {
+  claim if result is some(found) {
+    not found.is_empty() and (old self).asks(questions, found)
+  } else {
+    (old self).asks(questions, [])
+  }
 
-  match questions {
+  nests = match questions {
     :dealt(level) => {
       @level = level else @level
       deal.quiz(@level, edit @worths, edit @rng)
     }
-    :own(nests) => nests
+    :own(typed) => typed
     :missed => @quiz.missed()
   }
+
+  if nests.is_empty() {
+    Console.print("There's nothing to retry.")
+    return none
+  }
+
+  nests
 }
 
 // Whether a running quiz answers the command. The others work as ever.
