@@ -3,10 +3,10 @@ import random
 import server/scenarios { becomes_true, run_command, start_command }
 import ./model
 
-fn with_game(scene: fn()) { scenarios.run(main, autostart: false, scene) }
+pub fn with_game(scene: fn()) { scenarios.run(main, autostart: false, scene) }
 
-// What the game prints in answer to the last of the lines.
-fn answer(lines: [Str], options: Str = "") -> Text {
+// What the game prints for the last of the lines.
+pub fn last_output(lines: [Str], options: Str = "") -> Text {
   before = run_command(
     "--seed 1 {options}",
     input: lines[..lines.size - 1].map(line => "{line}\n").join(""),
@@ -16,8 +16,8 @@ fn answer(lines: [Str], options: Str = "") -> Text {
   after.stdout[before.stdout.size..].trim_end()
 }
 
-// What the game prints in answer to all of the lines.
-fn answers(lines: [Str], options: Str = "") -> Text {
+// What the game prints for all of the lines.
+pub fn output(lines: [Str], options: Str = "") -> Text {
   greeting = run_command("--seed 1 {options}").stdout
   game = run_command("--seed 1 {options}", input: lines.join("\n"))
   expect game.exit_code == 0 and game.stderr == "" and game.stdout.starts_with(greeting)
@@ -26,20 +26,20 @@ fn answers(lines: [Str], options: Str = "") -> Text {
 
 test "the right crack wins" with scenarios {
   with_game(() => {
-    expect answer(["nest 12", "2 x 6"]) == """
+    expect last_output(["nest 12", "2 x 6"]) == """
       You cracked 12 = 2 x 6, and out came 3 and 7.
         Nest: nothing to crack   primes: 3 7
       You cracked the last egg and won!
       Type again or new.
       """
-    expect answer(["nest 12", "2 x 6", "2 x 6"]) == "This game is over. Type again or new."
-    expect answer(["nest 12", "2 x 6", "again"]) == "  Nest: (12)\nYour turn."
+    expect last_output(["nest 12", "2 x 6", "2 x 6"]) == "This game is over. Type again or new."
+    expect last_output(["nest 12", "2 x 6", "again"]) == "  Nest: (12)\nYour turn."
   })
 }
 
 test "the Hen punishes the wrong crack" with scenarios {
   with_game(() => {
-    expect answer(["nest 12", "3 x 4"]) == """
+    expect last_output(["nest 12", "3 x 4"]) == """
       You cracked 12 = 3 x 4, and out came 4 and 5.
         Nest: (4)   primes: 5
       The Hen cracked 4 = 2 x 2, and out came 3 and 3.
@@ -53,27 +53,27 @@ test "the Hen punishes the wrong crack" with scenarios {
 
 test "a foul is explained, and costs no turn" with scenarios {
   with_game(() => {
-    expect answer(["nest 24 7", "24 = 4 x 7"]) == "4 x 7 is 28, not 24."
-    expect answer(["nest 24 7", "4 x 7"]) == "4 x 7 is 28, and there's no 28 in the nest."
-    expect answer(["nest 24 7", "1 x 7"]) == "7 is prime, so it can't be cracked."
-    expect answer(["nest 24 7", "1 x 24"]) == "Both factors have to be above one."
-    expect answer(["nest 24 7", "4294967296 x 4294967296"])
+    expect last_output(["nest 24 7", "24 = 4 x 7"]) == "4 x 7 is 28, not 24."
+    expect last_output(["nest 24 7", "4 x 7"]) == "4 x 7 is 28, and there's no 28 in the nest."
+    expect last_output(["nest 24 7", "1 x 7"]) == "7 is prime, so it can't be cracked."
+    expect last_output(["nest 24 7", "1 x 24"]) == "Both factors have to be above one."
+    expect last_output(["nest 24 7", "4294967296 x 4294967296"])
       == "4294967296 x 4294967296 is far from any egg in the nest."
-    expect answer(["nest 24 7", "1 x 24", "dance", "nest 5 7", "look"])
+    expect last_output(["nest 24 7", "1 x 24", "dance", "nest 5 7", "look"])
       == "  Nest: (24)   primes: 7\nYour turn."
   })
 }
 
 test "the student may go second, but only at the start" with scenarios {
   with_game(() => {
-    expect answer(["nest 6", "second"]) == """
+    expect last_output(["nest 6", "second"]) == """
         Nest: (6)
       The Hen cracked 6 = 2 x 3, and out came 3 and 4.
         Nest: (4)   primes: 3
       Your turn.
       """
-    expect answer(["nest 6", "second", "second"]).starts_with("It's too late")
-    expect answer(["nest 6", "second", "again"]) == "  Nest: (6)\nYour turn."
+    expect last_output(["nest 6", "second", "second"]).starts_with("It's too late")
+    expect last_output(["nest 6", "second", "again"]) == "  Nest: (6)\nYour turn."
   })
 }
 
@@ -112,9 +112,9 @@ test "new and mystery keep the last level" with scenarios {
   (level, egg_count) = each(("easy", 2), ("medium", 3), ("hard", 4))
   asked = each("new", "mystery")
   with_game(() => {
-    expect model.eggs_shown(answer([asked], "--level {level}")).size == egg_count
+    expect model.eggs_shown(last_output([asked], "--level {level}")).size == egg_count
     for earlier in ["new {level}", "mystery {level}"] {
-      expect model.eggs_shown(answer([earlier, "nest 12", asked], "--level medium")).size
+      expect model.eggs_shown(last_output([earlier, "nest 12", asked], "--level medium")).size
         == egg_count
     }
   })
@@ -131,28 +131,28 @@ test "a new nest is always winnable, and a mystery about half the time" with sce
 
 test "two friends take turns" with scenarios {
   with_game(() => {
-    expect answer(["nest 6", "2 x 3"], "--opponent friend").ends_with("Player 2, your turn.")
-    expect answer(["nest 6", "opponent friend", "2 x 3", "2 x 2"])
+    expect last_output(["nest 6", "2 x 3"], "--opponent friend").ends_with("Player 2, your turn.")
+    expect last_output(["nest 6", "opponent friend", "2 x 3", "2 x 2"])
       .contains("Player 2 cracked the last egg and won!")
   })
 }
 
 test "the coach advises while there's a game to play" with scenarios {
   with_game(() => {
-    expect answer(["nest 4 12", "hint"]).contains("crack 12.")
-    expect answer(["nest 4 12", "why"]).contains("Crack 12 = 3 x 4.")
-    expect answer(["tree 12"]).starts_with("(12) worth 2\n")
-    expect answer(["tree 144"]).ends_with("type tree 144 3.")
-    expect answer(["tree 144 1"]).ends_with("type tree 144 2.")
-    expect answer(["nest 4", "2 x 2", "hint"]).starts_with("This game is over.")
-    expect answer(["nest 4", "2 x 2", "why"]).starts_with("This game is over.")
+    expect last_output(["nest 4 12", "hint"]).contains("crack 12.")
+    expect last_output(["nest 4 12", "why"]).contains("Crack 12 = 3 x 4.")
+    expect last_output(["tree 12"]).starts_with("(12) worth 2\n")
+    expect last_output(["tree 144"]).ends_with("type tree 144 3.")
+    expect last_output(["tree 144 1"]).ends_with("type tree 144 2.")
+    expect last_output(["nest 4", "2 x 2", "hint"]).starts_with("This game is over.")
+    expect last_output(["nest 4", "2 x 2", "why"]).starts_with("This game is over.")
   })
 }
 
 test "a review shows the win that was missed" with scenarios {
   with_game(() => {
-    expect answer(["review"]) == "No egg has been cracked yet."
-    expect answer(["nest 12", "3 x 4", "review"]) == """
+    expect last_output(["review"]) == "No egg has been cracked yet."
+    expect last_output(["nest 12", "3 x 4", "review"]) == """
       1. (12)
          You cracked 12 = 3 x 4: missed a win, as 12 = 2 x 6 wins
       2. (4)   primes: 5
@@ -164,7 +164,7 @@ test "a review shows the win that was missed" with scenarios {
 test "the end of a game counts every win that a person missed" with scenarios {
   with_game(() => {
     // Every crack but the last hands the win to the other player.
-    expect answer(
+    expect last_output(
       ["nest 12 12 4", "3 x 4", "2 x 2", "2 x 2", "3 x 4", "2 x 2"],
       "--opponent friend",
     ).contains("The coach spotted 2 missed wins by Player 1 and 2 by Player 2.")
@@ -174,7 +174,7 @@ test "the end of a game counts every win that a person missed" with scenarios {
 test "friends' missed wins are counted apart" with scenarios {
   with_game(() => {
     lines: List<Str> = ["nest 12 16 30", "2 x 6", "4 x 4", "2 x 15", "4 x 4"]
-    expect answers(lines, "--opponent friend") == """
+    expect output(lines, "--opponent friend") == """
         Nest: (12) (16) (30)
       Player 1, your turn.
       Player 1 cracked 12 = 2 x 6, and out came 3 and 7.
@@ -198,7 +198,7 @@ test "friends' missed wins are counted apart" with scenarios {
 test "a friend who missed no win is left out" with scenarios {
   with_game(() => {
     lines: List<Str> = ["nest 12 12", "2 x 6", "3 x 4", "2 x 2", "nest 4", "2 x 2"]
-    expect answers(lines, "--opponent friend") == """
+    expect output(lines, "--opponent friend") == """
         Nest: (12) (12)
       Player 1, your turn.
       Player 1 cracked 12 = 2 x 6, and out came 3 and 7.
@@ -244,16 +244,17 @@ test "each friend's count is what review shows for them" (seed: u32) {
 
 test "undo goes back to the last human crack" with scenarios {
   with_game(() => {
-    expect answer(["nest 12", "3 x 4", "undo"]) == "Took back 12 = 3 x 4.\n  Nest: (12)\nYour turn."
-    expect answer(["nest 6", "second", "undo"]) == "There's no crack of yours to take back."
-    expect answer(["nest 12", "3 x 4", "2 x 2", "undo"], "--opponent friend")
+    expect last_output(["nest 12", "3 x 4", "undo"])
+      == "Took back 12 = 3 x 4.\n  Nest: (12)\nYour turn."
+    expect last_output(["nest 6", "second", "undo"]) == "There's no crack of yours to take back."
+    expect last_output(["nest 12", "3 x 4", "2 x 2", "undo"], "--opponent friend")
       == "Took back 4 = 2 x 2.\n  Nest: (4)   primes: 5\nPlayer 2, your turn."
   })
 }
 
 test "a handicap starts a game that favors the student" with scenarios {
   with_game(() => {
-    expect answer(["nest 6", "handicap"]) == """
+    expect last_output(["nest 6", "handicap"]) == """
       Ways to give you a better chance with (6)
         1. Put in (4): 2 of 2 first cracks will win.
         2. Put in (12): 1 of 3 first cracks will win.
@@ -261,38 +262,38 @@ test "a handicap starts a game that favors the student" with scenarios {
         4. Go second: every first crack has a winning reply.
       To start a game with one, type its number after handicap, like handicap 1.
       """
-    expect answer(["nest 6", "handicap 2"]).ends_with("  Nest: (6) (12)\nYour turn.")
-    expect answer(["nest 6", "handicap 4"]).contains("The Hen cracked 6 = 2 x 3")
-    expect answer(["nest 6", "handicap 0"]).starts_with("Type handicap to see")
-    expect answer(["nest 6", "handicap 5"]).starts_with("Type handicap to see")
+    expect last_output(["nest 6", "handicap 2"]).ends_with("  Nest: (6) (12)\nYour turn.")
+    expect last_output(["nest 6", "handicap 4"]).contains("The Hen cracked 6 = 2 x 3")
+    expect last_output(["nest 6", "handicap 0"]).starts_with("Type handicap to see")
+    expect last_output(["nest 6", "handicap 5"]).starts_with("Type handicap to see")
   })
 }
 
 test "after a game, a handicap is for a rematch" with scenarios {
   with_game(() => {
-    expect answer(["nest 6", "2 x 3", "handicap 1"]).ends_with("  Nest: (4) (6)\nYour turn.")
-    expect answer(["nest 4 12", "3 x 4", "2 x 2", "2 x 2", "handicap 1"], "--opponent friend")
+    expect last_output(["nest 6", "2 x 3", "handicap 1"]).ends_with("  Nest: (4) (6)\nYour turn.")
+    expect last_output(["nest 4 12", "3 x 4", "2 x 2", "2 x 2", "handicap 1"], "--opponent friend")
       .ends_with("Player 2, your turn.")
   })
 }
 
 test "a finished nest isn't called winnable" with scenarios {
   with_game(() => {
-    expect answer(["nest 4", "2 x 2", "handicap"])
+    expect last_output(["nest 4", "2 x 2", "handicap"])
       == "No handicap makes this winnable nest easier: (4)"
   })
 }
 
 test "between friends, going second gives either player the winning side" with scenarios {
   with_game(() => {
-    expect answer(["nest 6", "handicap 4"], "--opponent friend") == """
+    expect last_output(["nest 6", "handicap 4"], "--opponent friend") == """
       Go second: every first crack has a winning reply.
         Nest: (6)
       Player 2, your turn.
       """
-    expect answer(["nest 6", "second", "handicap"], "--opponent friend")
+    expect last_output(["nest 6", "second", "handicap"], "--opponent friend")
       .starts_with("Ways to give Player 2 a better chance")
-    expect answer(["nest 6", "second", "handicap 4"], "--opponent friend") == """
+    expect last_output(["nest 6", "second", "handicap 4"], "--opponent friend") == """
       Go second: every first crack has a winning reply.
         Nest: (6)
       Player 1, your turn.
@@ -305,7 +306,7 @@ test "a rematch against the Hen keeps its handicap" with scenarios {
     lines: List<Str> = [
       "nest 6 6", "handicap 4", "again", "nest 7", "again", "nest 6 6", "second", "again",
     ]
-    expect answers(lines) == """
+    expect output(lines) == """
         Nest: (6) (6)
       Your turn.
       Go second: every first crack has a winning reply.
@@ -340,7 +341,7 @@ test "a rematch between friends keeps its handicap" with scenarios {
       "nest 9 15", "3 x 5", "handicap 1", "again", "second", "3 x 3", "undo", "again",
       "opponent friend", "again",
     ]
-    expect answers(lines, "--opponent friend") == """
+    expect output(lines, "--opponent friend") == """
         Nest: (9) (15)
       Player 1, your turn.
       Player 1 cracked 15 = 3 x 5, and out came 4 and 6.
@@ -383,7 +384,7 @@ test "a number with a thousands comma is refused" with scenarios {
       "nest 12, 144",
       "nest 12,1440",
     ]
-    expect answers(lines) == """
+    expect output(lines) == """
       Write numbers without commas, like 2048, and put spaces between them.
       Write numbers without commas, like 2048, and put spaces between them.
       Write numbers without commas, like 2048, and put spaces between them.
@@ -414,7 +415,7 @@ test "an egg above the largest is refused" with scenarios {
       "nest 999999999999 999999999989",
       "999999999999999999999999999999 x 2",
     ]
-    expect answers(lines) == """
+    expect output(lines) == """
       The largest egg is 999999999999.
       The largest egg is 999999999999.
       The largest egg is 999999999999.
@@ -432,9 +433,9 @@ test "an egg above the largest is refused" with scenarios {
 
 test "the largest egg is answered with no warning" with scenarios {
   with_game(() => {
-    expect answer(["nest 999999999999"]) == "  Nest: (999999999999)\nYour turn."
-    expect answer(["nest 999999999999", "look"]) == "  Nest: (999999999999)\nYour turn."
-    expect answer(["tree 999999999999 1"]).starts_with("(999999999999) worth ")
+    expect last_output(["nest 999999999999"]) == "  Nest: (999999999999)\nYour turn."
+    expect last_output(["nest 999999999999", "look"]) == "  Nest: (999999999999)\nYour turn."
+    expect last_output(["tree 999999999999 1"]).starts_with("(999999999999) worth ")
   })
 }
 
@@ -443,8 +444,8 @@ test "a refused line changes nothing" with scenarios {
   (before, after): (List<Str>, List<Str>) =
     (["nest 12 12", "handicap 5"], ["look", "review", "again", "again", "new"])
   with_game(() => {
-    expect answers(before + [refused] + after).replace("{answer(before + [refused])}\n", "")
-      == answers(before + after)
+    expect output(before + [refused] + after).replace("{last_output(before + [refused])}\n", "")
+      == output(before + after)
   })
 }
 
@@ -483,8 +484,8 @@ test "each line is answered as it arrives, until quit" with scenarios {
 
 test "a mistyped line is explained, and the next one is read" with scenarios {
   with_game(() => {
-    expect answer(["dance"]) == "I don't know that one. Type a crack, like 3 x 4, or help."
-    expect answer(["nest 12", "3 x", "2 x 6"]).starts_with("You cracked 12 = 2 x 6")
+    expect last_output(["dance"]) == "I don't know that one. Type a crack, like 3 x 4, or help."
+    expect last_output(["nest 12", "3 x", "2 x 6"]).starts_with("You cracked 12 = 2 x 6")
   })
 }
 
@@ -535,386 +536,13 @@ test "no order of commands crashes the game" (steps: List<Step>) {
   }
 }
 
-test "a sheet's key lists the cracks of twin eggs once" with scenarios {
-  with_game(() => {
-    expect answer(["sheet 12 12 7 12"])
-      .ends_with("Answer key\n1. 12 = 2 x 6\nTo take it here, type quiz 7 12 12 12")
-  })
-}
-
-test "a quiz can be taken after a game has ended" with scenarios {
-  with_game(() => {
-    lines: List<Str> = ["nest 4", "2 x 2", "quiz 12 30 / 4", "hint", "6 x 5", "2 x 2", "undo"]
-    expect answers(lines) == """
-        Nest: (4)
-      Your turn.
-      You cracked 4 = 2 x 2, and out came 3 and 3.
-        Nest: nothing to crack   primes: 3 3
-      You cracked the last egg and won!
-      Type again or new.
-      Question 1 of 2: (12) (30)
-      Crack an egg to win, or type second.
-      There's a winning way to crack 30. Type why to see it.
-      Not quite: the reply 12 = 2 x 6 beats that. 30 = 2 x 15 wins.
-      Question 2 of 2: (4)
-      Crack an egg to win, or type second.
-      Right!
-      Score: 1 of 2.
-      Type quiz missed to retry 1.
-      Back to your game.
-        Nest: nothing to crack   primes: 3 3
-      You cracked the last egg and won!
-      Type again or new.
-      Took back 4 = 2 x 2.
-        Nest: (4)
-      Your turn.
-      """
-  })
-}
-
-test "a quiz in a game between friends leaves the turn as it was" with scenarios {
-  with_game(() => {
-    lines: List<Str> = ["nest 9 15", "3 x 5", "QUIZ 4,9 / 12", "second", "4 x 3", "undo"]
-    expect answers(lines, "--opponent friend") == """
-        Nest: (9) (15)
-      Player 1, your turn.
-      Player 1 cracked 15 = 3 x 5, and out came 4 and 6.
-        Nest: (4) (6) (9)
-      Player 2, your turn.
-      Question 1 of 2: (4) (9)
-      Crack an egg to win, or type second.
-      Right!
-      Question 2 of 2: (12)
-      Crack an egg to win, or type second.
-      Not quite: the reply 4 = 2 x 2 beats that. 12 = 2 x 6 wins.
-      Score: 1 of 2.
-      Type quiz missed to retry 1.
-      Back to your game.
-        Nest: (4) (6) (9)
-      Player 2, your turn.
-      Took back 15 = 3 x 5.
-        Nest: (9) (15)
-      Player 1, your turn.
-      """
-  })
-}
-
-test "a quiz marks each answer, and its missed questions can be retried" with scenarios {
-  with_game(() => {
-    lines: List<Str> = [
-      "quiz 80 66 / 6 6 / 12 30 / 80 66 / 6 6 7",
-      "16 x 5",
-      "second",
-      "6 x 2",
-      "second",
-      "3 x 2",
-      "quiz missed",
-      "15 x 2",
-      "11 x 6",
-      "second",
-      "quiz missed",
-    ]
-    expect answers(lines) == """
-      Question 1 of 5: (66) (80)
-      Crack an egg to win, or type second.
-      Right!
-      Question 2 of 5: (6) (6)
-      Crack an egg to win, or type second.
-      Right!
-      Question 3 of 5: (12) (30)
-      Crack an egg to win, or type second.
-      Not quite: the reply 30 = 5 x 6 beats that. 30 = 2 x 15 wins.
-      Question 4 of 5: (66) (80)
-      Crack an egg to win, or type second.
-      Not quite: 66 = 6 x 11 wins.
-      Question 5 of 5: (6) (6)   primes: 7
-      Crack an egg to win, or type second.
-      Not quite: the reply 4 = 2 x 2 beats that. Go second.
-      Score: 2 of 5.
-      Type quiz missed to retry 3.
-      Back to your game.
-        Nest: (6) (12)
-      Your turn.
-      Question 1 of 3: (12) (30)
-      Crack an egg to win, or type second.
-      Right!
-      Question 2 of 3: (66) (80)
-      Crack an egg to win, or type second.
-      Right!
-      Question 3 of 3: (6) (6)   primes: 7
-      Crack an egg to win, or type second.
-      Right!
-      Score: 3 of 3.
-      Back to your game.
-        Nest: (6) (12)
-      Your turn.
-      There's nothing to retry.
-      """
-  })
-}
-
-test "hint and why forfeit a point, and fouls, slips and trees are free" with scenarios {
-  with_game(() => {
-    lines: List<Str> = [
-      "quiz 12 30/6 6/12", "hint", "look", "15 x 2", "why", "second", "1 x 12", "2 x 3", "oops",
-      "tree 12 1", "6 x 2", "sheet missed",
-    ]
-    expect answers(lines) == """
-      Question 1 of 3: (12) (30)
-      Crack an egg to win, or type second.
-      There's a winning way to crack 30. Type why to see it.
-      Question 1 of 3: (12) (30)
-      Crack an egg to win, or type second.
-      Right, with help.
-      Question 2 of 3: (6) (6)
-      Crack an egg to win, or type second.
-      Each egg has a worth, paid in tokens of 1, 2, 4 and so on. Primes are worth 0.
-        (6) is worth 0: no tokens
-        (6) is worth 0: no tokens
-      Equal tokens cancel in pairs, which leaves no tokens.
-      Whatever you crack will leave a token over, and a perfect player will pair
-      them up again each turn, and so crack last.
-      Right, with help.
-      Question 3 of 3: (12)
-      Crack an egg to win, or type second.
-      Both factors have to be above one.
-      2 x 3 is 6, and there's no 6 in the nest.
-      I don't know that one. Type a crack, like 3 x 4, or help.
-      (12) worth 2
-      ├─ 2 x 6 hatches 3 and 7, leaving 0
-      └─ 3 x 4 hatches 4 and 5, leaving 1
-         └─ (4) worth 1 ...
-      A crack leaves the worth of its two chicks, once equal tokens have cancelled.
-      The cracks of 12 leave 0, 1.
-      Counting from 0, the first number missing is 2, so that's its worth.
-      To open the eggs marked ..., type tree 12 2.
-      Right!
-      Score: 1 of 3.
-      Type quiz missed to retry 2.
-      Back to your game.
-        Nest: (6) (12)
-      Your turn.
-      For each nest, write a winning crack, or second if there's none.
-      1. (12) (30)
-      2. (6) (6)
-
-      Answer key
-      1. 30 = 2 x 15
-      2. second
-      To take it here, type quiz 12 30 / 6 6
-      """
-  })
-}
-
-test "a sheet starts nothing" with scenarios {
-  with_game(() => {
-    lines: List<Str> = [
-      "sheet 9 15 / 6 6",
-      "sheet 80 66/12 12 7 12/18 7 8 / 9 4",
-      "quiz missed",
-      "sheet missed",
-      "look",
-    ]
-    expect answers(lines) == """
-      For each nest, write a winning crack, or second if there's none.
-      1. (9) (15)
-      2. (6) (6)
-
-      Answer key
-      1. 9 = 3 x 3, 15 = 3 x 5
-      2. second
-      To take it here, type quiz 9 15 / 6 6
-      For each nest, write a winning crack, or second if there's none.
-      1. (66) (80)
-      2. (12) (12) (12)   primes: 7
-      3. (8) (18)   primes: 7
-      4. (4) (9)
-
-      Answer key
-      1. 66 = 6 x 11, 80 = 2 x 40, 80 = 5 x 16
-      2. 12 = 2 x 6
-      3. 8 = 2 x 4, 18 = 2 x 9, 18 = 3 x 6
-      4. second
-      To take it here, type quiz 66 80 / 7 12 12 12 / 7 8 18 / 4 9
-      There's nothing to retry.
-      There's nothing to retry.
-        Nest: (6) (12)
-      Your turn.
-      """
-  })
-}
-
-test "a quiz refuses the commands of the game, and stop keeps the rest for a retry" with scenarios {
-  with_game(() => {
-    lines: List<Str> = [
-      "nest 6 6",
-      "handicap 4",
-      "quiz 9 15 / 4 9 / 16 24",
-      "5 x 3",
-      "undo",
-      "again",
-      "new hard",
-      "mystery",
-      "nest 12",
-      "opponent friend",
-      "handicap",
-      "handicap 1",
-      "review",
-      "quiz",
-      "sheet 12",
-      "stop",
-      "stop",
-      "review",
-      "again",
-      "sheet 4",
-      "quiz missed",
-      "stop",
-    ]
-    expect answers(lines) == """
-        Nest: (6) (6)
-      Your turn.
-      Go second: every first crack has a winning reply.
-        Nest: (6) (6)
-      The Hen cracked 6 = 2 x 3, and out came 3 and 4.
-        Nest: (4) (6)   primes: 3
-      Your turn.
-      Question 1 of 3: (9) (15)
-      Crack an egg to win, or type second.
-      Right!
-      Question 2 of 3: (4) (9)
-      Crack an egg to win, or type second.
-      Finish the quiz first, or type stop.
-      Finish the quiz first, or type stop.
-      Finish the quiz first, or type stop.
-      Finish the quiz first, or type stop.
-      Finish the quiz first, or type stop.
-      Finish the quiz first, or type stop.
-      Finish the quiz first, or type stop.
-      Finish the quiz first, or type stop.
-      Finish the quiz first, or type stop.
-      Finish the quiz first, or type stop.
-      Finish the quiz first, or type stop.
-      Score: 1 of 3.
-      Type quiz missed to retry 2.
-      Back to your game.
-        Nest: (4) (6)   primes: 3
-      Your turn.
-      There's no quiz to stop.
-      1. (6) (6)
-         The Hen cracked 6 = 2 x 3: no crack would have won
-        Nest: (6) (6)
-      The Hen cracked 6 = 2 x 3, and out came 3 and 4.
-        Nest: (4) (6)   primes: 3
-      Your turn.
-      For each nest, write a winning crack, or second if there's none.
-      1. (4)
-
-      Answer key
-      1. 4 = 2 x 2
-      To take it here, type quiz 4
-      Question 1 of 2: (4) (9)
-      Crack an egg to win, or type second.
-      Score: 0 of 2.
-      Type quiz missed to retry 2.
-      Back to your game.
-        Nest: (4) (6)   primes: 3
-      Your turn.
-      """
-  })
-}
-
-test "a bad quiz or sheet line is explained" with scenarios {
-  with_game(() => {
-    lines: List<Str> = [
-      "quiz 1 / 2,048",
-      "sheet 12 / 2,048",
-      "quiz 12 / 1000000000000",
-      "quiz 12 / 1 / 7",
-      "quiz 12 / 7 / 1",
-      "quiz 12 /",
-      "sheet 12 // 1",
-      "quiz /",
-      "quiz hard 5",
-      "quiz tricky",
-      "sheet easy hard",
-      "stop",
-      "look",
-    ]
-    expect answers(lines) == """
-      Write numbers without commas, like 2048, and put spaces between them.
-      Write numbers without commas, like 2048, and put spaces between them.
-      The largest egg is 999999999999.
-      An egg is a whole number from 2 up, like 12.
-      Primes can't be cracked, so a nest needs some other egg too.
-      Put a nest on each side of every slash.
-      Put a nest on each side of every slash.
-      Put a nest on each side of every slash.
-      An egg is a whole number from 2 up, like 12.
-      The levels are easy, medium and hard.
-      The levels are easy, medium and hard.
-      There's no quiz to stop.
-        Nest: (6) (12)
-      Your turn.
-      """
-  })
-}
-
-test "during a quiz, a bad quiz or sheet line is explained as mistyped" with scenarios {
-  bad = each("quiz 7", "sheet 7", "quiz 12 /", "sheet tricky")
-  with_game(() => {
-    expect answer(["quiz 12", bad]) == answer([bad])
-    expect answer(["quiz 12", "nest 7"]) == "Finish the quiz first, or type stop."
-  })
-}
-
-test "quizzes and sheets share their level with new" with scenarios {
-  (level, egg_count) = each(("easy", 2), ("hard", 4))
-  with_game(() => {
-    for earlier in [
-      "new {level}",
-      "quiz {level}\nnew medium\nsheet medium\nstop",
-      "sheet {level}",
-    ] {
-      for (asked, nest_count) in [("new", 1), ("quiz", 1), ("sheet", 10)] {
-        expect model.eggs_in(answer([earlier, asked], "--level medium")).size
-          == nest_count * egg_count
-      }
-    }
-  })
-}
-
-test "a dealt sheet's key scores full marks in the quiz that its last line starts" with scenarios {
-  level = each(Level.all)
-  with_game(() => {
-    printed = answer(["sheet {level.name}"])
-    lines = printed.lines()
-    typed = [lines[23].trim_prefix("To take it here, type ")]
-      + lines[13..23].map(line => line.cut(',').0[3..])
-    taken = answers(typed)
-    for at, line in lines[1..11] {
-      expect taken.contains("Question {at + 1} of 10: {line[3..].trim()}\n")
-    }
-
-    expect lines.size == 24 and taken.contains("Score: 10 of 10.\nBack to your game.")
-  })
-}
-
-test "help describes quizzes and sheets" with scenarios {
-  with_game(() => {
-    text = answer(["help"])
-    for usage in ["quiz [LEVEL]", "quiz 12 30 / 6 6", "quiz missed", "stop", "sheet ..."] {
-      expect text.contains("\n  {usage} ")
-    }
-  })
-}
-
 // The lines that have the Hen start on each of the nests.
 fn going_second(nests: [Str]) -> List<Text> { nests.map(nest => "nest {nest}\nsecond") }
 
 test "the perfect Hen wins by a table crack when she can" with scenarios {
   with_game(() => {
     lines = going_second(["56", "64", "100", "120", "144"])
-    expect answers(lines) == """
+    expect output(lines) == """
         Nest: (56)
       Your turn.
         Nest: (56)
@@ -958,7 +586,7 @@ test "the perfect Hen wins by a table crack when she can" with scenarios {
 test "the perfect Hen makes a table crack when she's losing" with scenarios {
   with_game(() => {
     lines = going_second(["45", "54", "66", "9 26", "56 56"])
-    expect answers(lines) == """
+    expect output(lines) == """
         Nest: (45)
       Your turn.
         Nest: (45)
@@ -996,7 +624,7 @@ test "the perfect Hen makes a table crack when she's losing" with scenarios {
 test "the sleepy Hen makes a table crack, on whichever egg has one" with scenarios {
   with_game(() => {
     lines = going_second(["28", "96", "132", "9 26", "39 52 121", "144 169", "26"])
-    expect answers(lines, "--opponent sleepy") == """
+    expect output(lines, "--opponent sleepy") == """
         Nest: (28)
       Your turn.
         Nest: (28)
@@ -1046,7 +674,7 @@ test "the sleepy Hen makes a table crack, on whichever egg has one" with scenari
 test "the clever Hen makes a table crack, whether or not she looks ahead" with scenarios {
   with_game(() => {
     lines = going_second(["42", "84", "108", "25 39", "12", "4 12"])
-    expect answers(lines, "--opponent clever") == """
+    expect output(lines, "--opponent clever") == """
         Nest: (42)
       Your turn.
         Nest: (42)
@@ -1092,7 +720,7 @@ test "the clever Hen makes a table crack, whether or not she looks ahead" with s
 test "with no table crack, the perfect Hen still wins" with scenarios {
   with_game(() => {
     lines = going_second(["52", "75", "126", "196"])
-    expect answers(lines) == """
+    expect output(lines) == """
         Nest: (52)
       Your turn.
         Nest: (52)
@@ -1124,7 +752,7 @@ test "with no table crack, the perfect Hen still wins" with scenarios {
 test "a person, a key and a mark aren't held to the tables" with scenarios {
   with_game(() => {
     lines = ["nest 56 64", "2 x 28", "undo", "28 x 2", "sheet 56 / 120", "quiz 56", "second"]
-    expect answers(lines) == """
+    expect output(lines) == """
         Nest: (56) (64)
       Your turn.
       You cracked 56 = 2 x 28, and out came 3 and 29.
@@ -1163,7 +791,7 @@ test "a person, a key and a mark aren't held to the tables" with scenarios {
 test "the Hen's first crack after a handicap is a table crack" with scenarios {
   with_game(() => {
     lines = ["nest 54", "handicap 4", "again", "again", "again"]
-    expect answers(lines) == """
+    expect output(lines) == """
         Nest: (54)
       Your turn.
       Go second: every first crack has a winning reply.
@@ -1189,8 +817,8 @@ test "the Hen's first crack after a handicap is a table crack" with scenarios {
 
 test "the perfect Hen keeps a win that every table crack would lose" with scenarios {
   with_game(() => {
-    expect answer(["nest 42", "second"]).contains("The Hen cracked 42 = 2 x 21,")
-    expect answer(["nest 12 42", "2 x 6"]).contains("The Hen cracked 42 = 2 x 21,")
+    expect last_output(["nest 42", "second"]).contains("The Hen cracked 42 = 2 x 21,")
+    expect last_output(["nest 12 42", "2 x 6"]).contains("The Hen cracked 42 = 2 x 21,")
   })
 }
 
@@ -1200,7 +828,7 @@ test "going second when a crack wins is a missed win" with scenarios {
       "nest 12 15", "second", "review", "nest 9", "second", "2 x 2", "review", "undo", "review",
       "again", "review", "3 x 3", "2 x 2", "review",
     ]
-    expect answers(lines) == """
+    expect output(lines) == """
         Nest: (12) (15)
       Your turn.
         Nest: (12) (15)
@@ -1265,7 +893,7 @@ test "going first when no crack wins is a missed win, and the coach says to go s
       "nest 4 4", "hint", "why", "2 x 2", "review", "undo", "hint", "review", "second", "2 x 2",
       "review", "nest 6 6", "quiz 6 6", "hint", "stop", "handicap 4", "review",
     ]
-    expect answers(lines) == """
+    expect output(lines) == """
         Nest: (4) (4)
       Your turn.
       No crack wins against perfect play. Type why to see the reason.
@@ -1334,7 +962,7 @@ test "the wrong side is a missed win against any Hen, whoever wins" with scenari
       "nest 42", "second", "2 x 4", "review", "nest 6", "hint", "2 x 3", "review",
       "opponent perfect", "nest 42", "second", "hint", "review",
     ]
-    expect answers(lines, "--opponent sleepy") == """
+    expect output(lines, "--opponent sleepy") == """
         Nest: (42)
       Your turn.
         Nest: (42)
@@ -1390,7 +1018,7 @@ test "a handicap's number picks from the last list that was shown" with scenario
       "nest 12 30 56", "handicap", "handicap 1", "handicap 2", "handicap 8", "again", "handicap",
       "handicap 1", "nest 12 30 56", "handicap 1", "handicap 2",
     ]
-    expect answers(lines) == """
+    expect output(lines) == """
         Nest: (12) (30) (56)
       Your turn.
       Ways to give you a better chance with (12) (30) (56)
@@ -1438,7 +1066,7 @@ test "a list of handicaps outlasts games and quizzes, but not a handicap that of
       "nest 12 12", "handicap", "handicap 1", "3 x 4", "again", "nest 7", "quiz 4", "stop",
       "handicap 2", "handicap 1", "handicap", "handicap 2",
     ]
-    expect answers(lines) == """
+    expect output(lines) == """
         Nest: (12) (12)
       Your turn.
       Ways to give you a better chance with (12) (12)
@@ -1486,7 +1114,7 @@ test "between friends, a listed handicap is for the player that the list named" 
       "nest 12 30", "2 x 15", "handicap", "handicap 1", "4 x 4", "handicap 2", "again",
       "opponent friend", "handicap 2",
     ]
-    expect answers(lines, "--opponent friend") == """
+    expect output(lines, "--opponent friend") == """
         Nest: (12) (30)
       Player 1, your turn.
       Player 1 cracked 30 = 2 x 15, and out came 3 and 16.
@@ -1526,7 +1154,7 @@ test "a beaten friend is told to go first, and friends' sides aren't judged" wit
       "nest 4 4", "hint", "2 x 2", "2 x 2", "review", "nest 4", "second", "2 x 2", "review",
       "handicap", "nest 4 6", "handicap", "2 x 2", "2 x 3", "2 x 2", "handicap",
     ]
-    expect answers(lines, "--opponent friend") == """
+    expect output(lines, "--opponent friend") == """
         Nest: (4) (4)
       Player 1, your turn.
       No crack wins against perfect play. Type why to see the reason.
@@ -1579,7 +1207,7 @@ test "the coach takes a game's eggs in the order that they were typed, and a qui
       "nest 15 9", "hint", "why", "quiz 15 9", "hint", "stop", "again", "hint", "nest 9 15", "hint",
       "nest 26 12 30 4 8", "hint", "nest 26 8 4", "why",
     ]
-    expect answers(lines) == """
+    expect output(lines) == """
         Nest: (9) (15)
       Your turn.
       There's a winning way to crack 15. Type why to see it.
@@ -1628,7 +1256,7 @@ test "hints and reviews take the typed eggs in order, ahead of any that hatched"
       "nest 80 66 6", "hint", "2 x 3", "hint", "undo", "2 x 33", "review", "nest 9 8 14 6", "2 x 3",
       "hint", "review",
     ]
-    expect answers(lines, "--opponent friend") == """
+    expect output(lines, "--opponent friend") == """
         Nest: (6) (66) (80)
       Player 1, your turn.
       There's a winning way to crack 80. Type why to see it.
@@ -1671,7 +1299,7 @@ test "after several fouls, a crack is played however it's written" with scenario
       "4 × 6 = 24",
       "review",
     ]
-    expect answers(lines, "--opponent friend") == """
+    expect output(lines, "--opponent friend") == """
         Nest: (12) (12) (24)   primes: 7
       Player 1, your turn.
       4 x 7 is 28, not 24.
@@ -1705,7 +1333,7 @@ test "a command that comes too early or too late is explained" with scenarios {
       "nest 6", "undo", "second", "second", "undo", "2 x 2", "2 x 2", "hint", "why", "", "nest",
       "undo", "hint",
     ]
-    expect answers(lines) == """
+    expect output(lines) == """
         Nest: (6)
       Your turn.
       There's no crack of yours to take back.
@@ -1740,7 +1368,7 @@ test "a tree is drawn to the depth that's asked for, and a bad tree line is expl
     with scenarios {
   with_game(() => {
     lines: List<Str> = ["tree 13", "tree 15 3", "tree 9", "tree", "tree 24 0", "tree 1 2 3"]
-    expect answers(lines) == """
+    expect output(lines) == """
       13 is prime. It can't be cracked, so it's worth 0.
       (15) worth 0
       └─ 3 x 5 hatches 4 and 6, leaving 1
@@ -1762,28 +1390,6 @@ test "a tree is drawn to the depth that's asked for, and a bad tree line is expl
       Name an egg, like tree 24. To see three generations, type tree 24 3.
       Name an egg, like tree 24. To see three generations, type tree 24 3.
       Name an egg, like tree 24. To see three generations, type tree 24 3.
-      """
-  })
-}
-
-test "rules and quit work in a quiz, and quitting gives no score" with scenarios {
-  with_game(() => {
-    lines: List<Str> = [
-      "opponent fox", "quiz 12", "rules", "", "12 = 3 x 5", "nest 7", "quiz 7", "quit", "look",
-    ]
-    expect answers(lines) == """
-      The opponents are sleepy, clever, perfect and friend.
-      Question 1 of 1: (12)
-      Crack an egg to win, or type second.
-      Take turns to crack an egg into two factors above one. Both factors grow by
-      one as they hatch, so cracking 12 = 3 x 4 puts 4 and 5 in the nest.
-      Primes can't be cracked. The last player to crack an egg wins.
-      Question 1 of 1: (12)
-      Crack an egg to win, or type second.
-      3 x 5 is 15, not 12.
-      Finish the quiz first, or type stop.
-      Primes can't be cracked, so a nest needs some other egg too.
-      Goodbye!
       """
   })
 }
