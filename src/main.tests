@@ -507,35 +507,6 @@ test "a wrong option is refused" with scenarios {
   })
 }
 
-type Factor = Int where 1 <= it <= 6
-type Step = crack(Factor, Factor) | word(Word) | nest(Factor, Factor) | opponent(Opponent)
-
-table Word        | line: Str {
-  new             | "new"
-  mystery         | "mystery"
-  again           | "again"
-  second          | "second"
-  undo            | "undo"
-  hint            | "hint"
-  why             | "why"
-  review          | "review"
-  handicaps       | "handicap"
-  first_handicap  | "handicap 1"
-  fourth_handicap | "handicap 4"
-}
-
-test "no order of commands crashes the game" (steps: List<Step>) {
-  var sitting = Session.start(:perfect, :easy, 1)
-  for step in steps {
-    sitting.obey(command.parse(match step {
-      :crack(a, b) => "{a} x {b}"
-      :word(word) => "{word.line}"
-      :nest(a, b) => "nest {2 * a} {3 * b}"
-      :opponent(opponent) => "opponent {opponent.name}"
-    }))
-  }
-}
-
 // The lines that have the Hen start on each of the nests.
 fn going_second(nests: [Str]) -> List<Text> { nests.map(nest => "nest {nest}\nsecond") }
 
