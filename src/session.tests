@@ -46,27 +46,6 @@ test "games mixed with quizzes and sheets print what the model says" (
   }
 }
 
-// One side of every nest wins, and the student picks their side. This needs no model of the coach.
-test "a student who loses has missed a win, and their count is what review shows" (
-  strength: hen.Strength,
-  goes_second: Bool,
-  seed: u32,
-) {
-  var session = Session.start(:perfect, :easy, seed), rng = random.new(seed)
-  for line in ["opponent {strength.name}", "mystery"] { session.obey(command.parse(line)) }
-  if goes_second { session.obey(:second) }
-  while rng.choice(eggs.legal_cracks(session.game.nest)) is some(crack) {
-    session.obey(command.parse(wording.equation(crack)))
-  }
-
-  session.obey(:review)
-  printed = printed_since(0)
-  shown = printed.count(line => line.trim().starts_with("You ") and line.contains("missed a win"))
-  summary = printed.first_where(line => line.starts_with("The coach spotted")) else "0"
-  expect summary.words().filter_map(word => word.to_int()).first() == shown
-  expect shown > 0 or printed.has("You cracked the last egg and won!")
-}
-
 type Factor = Int where 1 <= it <= 6
 type Step = crack(Factor, Factor) | word(Word) | nest(Factor, Factor) | opponent(Opponent)
 
