@@ -1,3 +1,5 @@
+import server/scenarios
+import ./main { output, with_game }
 import ./model
 
 fn drawn(egg: Egg, depth: Depth) -> Text {
@@ -87,4 +89,34 @@ test "a tree with nothing left to open shows each crack once" {
     cracks = tree.lines().filter(line => line.contains(" hatches "))
     expect cracks.size == facts(cracks.join("\n")).size
   }
+}
+
+test "a tree is drawn to the depth that's asked for, and a bad tree line is explained"
+    with scenarios {
+  with_game(() => {
+    lines: List<Str> = ["tree 13", "tree 15 3", "tree 9", "tree", "tree 24 0", "tree 1 2 3"]
+    expect output(lines) == """
+      13 is prime. It can't be cracked, so it's worth 0.
+      (15) worth 0
+      └─ 3 x 5 hatches 4 and 6, leaving 1
+         ├─ (4) worth 1
+         │  └─ 2 x 2 hatches 3 and 3, leaving 0
+         └─ (6) worth 0
+            └─ 2 x 3 hatches 3 and 4, leaving 1
+               └─ (4) worth 1, as above
+      A crack leaves the worth of its two chicks, once equal tokens have cancelled.
+      The cracks of 15 leave 1.
+      Counting from 0, the first number missing is 0, so that's its worth.
+      (9) worth 1
+      └─ 3 x 3 hatches 4 and 4, leaving 0
+         └─ (4) worth 1
+            └─ 2 x 2 hatches 3 and 3, leaving 0
+      A crack leaves the worth of its two chicks, once equal tokens have cancelled.
+      The cracks of 9 leave 0.
+      Counting from 0, the first number missing is 1, so that's its worth.
+      Name an egg, like tree 24. To see three generations, type tree 24 3.
+      Name an egg, like tree 24. To see three generations, type tree 24 3.
+      Name an egg, like tree 24. To see three generations, type tree 24 3.
+      """
+  })
 }
