@@ -363,43 +363,35 @@ test "the wrong side is a missed win against any Hen, whoever wins" with scenari
   })
 }
 
-test "each friend's count is what review shows for them" (seed: u32) {
-  var rng = random.new(seed), sitting = Session.start(:friend, :easy, 1)
-  var nest = List.filled_by(4, _ => rng.between(2, 6) * rng.between(2, 6))
-  sitting.obey(command.parse("nest {nest.map(egg => "{egg}").join(" ")}"))
-  if rng.chance(0.5) { sitting.obey(:second) }
-  while rng.choice(model.moves(nest)) is some(move) {
-    sitting.obey(command.parse("{move.small} x {move.large}"))
-    nest = model.after(nest, move)
-  }
-
-  sitting.obey(:review)
-  printed = Console.print.calls.map(call => call.args.t)
-  summary = printed.first_where(line => line.starts_with("The coach spotted")) else ""
-  for player in ["Player 1", "Player 2"] {
-    part = summary.split_text(" and ").first_where(part => part.contains(player)) else "0"
-    expect part.words().filter_map(word => word.to_int()).first()
-      == printed.count(line => line.contains(player) and line.contains("missed a win"))
-  }
-}
-
-// One side of every nest wins, and the student picks their side. This needs no model of the coach.
-test "a student who loses has missed a win, and their count is what review shows" (
-  strength: hen.Strength,
-  goes_second: Bool,
-  seed: u32,
-) {
-  var session = Session.start(:perfect, :easy, seed), rng = random.new(seed)
-  for line in ["opponent {strength.name}", "mystery"] { session.obey(command.parse(line)) }
-  if goes_second { session.obey(:second) }
-  while rng.choice(eggs.legal_cracks(session.game.nest)) is some(crack) {
-    session.obey(command.parse(wording.equation(crack)))
+// Plays the game to its end with random cracks, reviews it, and returns all that has been printed.
+fn play_out_and_review(edit session: Session, edit rng: Rng) -> List<Text> {
+  while rng.choice(model.moves(session.game.nest.map(egg => Int(egg)))) is some(move) {
+    session.obey(command.parse("{move.small} x {move.large}"))
   }
 
   session.obey(:review)
-  printed = printed_since(0)
-  shown = printed.count(line => line.trim().starts_with("You ") and line.contains("missed a win"))
+  printed_since(0)
+}
+
+// One side of every nest wins, and the student picks their side. This needs no model of the coach.
+test "each person's count is what review shows, and a student who loses has missed a win" (
+  seed: u32,
+) {
+  opponent = each(Opponent.all)
+  var session = Session.start(:perfect, :easy, seed), rng = random.new(seed)
+  drawn = List.filled_by(4, _ => "{rng.between(2, 6) * rng.between(2, 6)}").join(" ")
+  session.obey(command.parse("opponent {opponent.name}"))
+  session.obey(command.parse(each("mystery", "nest {drawn}")))
+  if each(false, true) { session.obey(:second) }
+  printed = play_out_and_review(edit session, edit rng)
+
   summary = printed.first_where(line => line.starts_with("The coach spotted")) else "0"
-  expect summary.words().filter_map(word => word.to_int()).first() == shown
-  expect shown > 0 or printed.has("You cracked the last egg and won!")
+  people: List<Str> = if opponent is :friend { ["Player 1", "Player 2"] } else { ["You"] }
+  for person in people {
+    shown = printed.count(line => line.trim().starts_with(person) and line.contains("missed a win"))
+    parts = summary.split_text(" and ")
+    part = parts.first_where(part => person == "You" or part.contains(person)) else "0"
+    expect part.words().filter_map(word => word.to_int()).first() == shown
+    expect opponent is :friend or shown > 0 or printed.has("You cracked the last egg and won!")
+  }
 }
