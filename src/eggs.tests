@@ -1,3 +1,8 @@
+// Other modules' tests make their cracks with this.
+pub fn crack_into(a: Int, b: Int) -> Crack {
+  Crack.of(a * b, a, b) else panic("the factors are above one")
+}
+
 fn factor_pairs(cracks: [Crack]) -> List<(Int, Int)> {
   cracks.map(crack => (crack.small, crack.large))
 }

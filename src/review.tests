@@ -1,12 +1,13 @@
-fn turn(nest: [Int], a: Int, b: Int) -> Turn {
-  crack = Crack.of(a * b, a, b) else panic("the factors are above one")
-  Turn { seat: :one, nest: nest.map(egg => eggs.Egg(egg)), crack }
+import ./eggs { crack_into }
+
+fn turn(nest: [eggs.Egg], a: Int, b: Int) -> Turn {
+  Turn { seat: :one, nest, crack: crack_into(a, b) }
 }
 
 test "each kind of verdict" {
   var worths = Worths.new()
   expect judge(turn([12], 2, 6), edit worths) == :kept_win
-  expect judge(turn([12], 3, 4), edit worths) == :missed_win(turn([12], 2, 6).crack)
+  expect judge(turn([12], 3, 4), edit worths) == :missed_win(crack_into(2, 6))
   expect judge(turn([6], 2, 3), edit worths) == :no_chance
 }
 
