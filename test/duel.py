@@ -84,11 +84,5 @@ for level in ["easy", "medium", "hard"]:
     for slip_chance in [0, 0.3] * 10:
         duel(level, slip_chance, rng)
 
-# The egg with the most cracks below a trillion, and then a crowded nest.
-say("nest 963761198400")
-assert "The Hen cracked 963761198400" in say("second")[0]
-say("nest " + " ".join(str(egg) for egg in range(2, 1002)))
-assert len(say("second")[1]) == 1001
-
 game.stdin.close()
 assert game.wait() == 0

@@ -1,22 +1,15 @@
 #!/usr/bin/env python3
 """Lists and takes handicaps on very large nests, which should take a few seconds at most."""
-import os
 import random
 import resource
-import subprocess
+
+from program import nest_line, play
 
 
-def play(nest, lines):
+def time_on(nest, lines):
     """Returns what's printed, and the processor's seconds, which a busy machine adds little to."""
     before = resource.getrusage(resource.RUSAGE_CHILDREN)
-    printed = subprocess.run(
-        [os.environ["PROGRAM"], "--seed", "1"],
-        input="\n".join(["nest " + " ".join(str(egg) for egg in nest), *lines]),
-        capture_output=True,
-        text=True,
-        check=True,
-        timeout=60,
-    ).stdout
+    printed = play([nest_line(nest), *lines], seed=1, timeout=60)
     after = resource.getrusage(resource.RUSAGE_CHILDREN)
     return printed, after.ru_utime + after.ru_stime - before.ru_utime - before.ru_stime
 
@@ -85,7 +78,7 @@ for nest, line, expected in [
     (crowded, "handicap", "\n  2202. Put in (30): 4425 of 16,724 first cracks will win.\nTo start"),
     (crowded, "handicap 2", "\nTake out (16): 4309 of 16,722 first cracks will win.\n"),
 ]:
-    printed, seconds = play(nest, [line])
+    printed, seconds = time_on(nest, [line])
     assert expected in printed, (nest, line)
     assert seconds < 8, f"{line} took {seconds:.1f} s on {nest}"
 
@@ -94,9 +87,9 @@ for nest, line, expected in [
 rng = random.Random(1)
 for count, digits in [(50_000, 3), (20_000, 5), (3000, 7), (500, 9), (50, 12)]:
     nest = [rng.randrange(2, 10**digits) for _ in range(count)]
-    _, hint_seconds = play(nest, ["hint"])
+    _, hint_seconds = time_on(nest, ["hint"])
     for lines in [["handicap 1"], ["handicap", "handicap 1", "handicap 2", "again"]]:
-        _, seconds = play(nest, lines)
+        _, seconds = time_on(nest, lines)
         assert seconds < 4 * hint_seconds + 2, (
             f"{lines} took {seconds:.1f} s and hint {hint_seconds:.1f} s, on {count} eggs"
         )
