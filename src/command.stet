@@ -7,7 +7,7 @@ import ./players { Opponent }
 import ./tree { Depth }
 
 // Which nests a quiz or a sheet asks about.
-pub type Questions = dealt(Level?) | own(List<List<Egg>>) | missed
+pub type NestSource = dealt(Level?) | own(List<List<Egg>>) | missed
 
 pub type Command =
   | crack(Attempt)
@@ -24,8 +24,8 @@ pub type Command =
   | list_handicaps
   | take_handicap(Int)
   | undo
-  | quiz(Questions)
-  | sheet(Questions)
+  | quiz(NestSource)
+  | sheet(NestSource)
   | stop
   | rules
   | help
@@ -52,8 +52,8 @@ pub fn parse(line: Str) -> Command {
 
   // A slash needs no spaces, even straight after the command's name.
   opening = words_in(text.cut('/').0)
-  if opening is ["quiz", ..] { return :quiz(parse_questions(text, "quiz")) }
-  if opening is ["sheet", ..] { return :sheet(parse_questions(text, "sheet")) }
+  if opening is ["quiz", ..] { return :quiz(parse_nest_source(text, "quiz")) }
+  if opening is ["sheet", ..] { return :sheet(parse_nest_source(text, "sheet")) }
 
   words = words_in(text)
   if words is ["nest" | "tree", ..] and has_thousands_comma(text) { fail Mistake.comma }
@@ -139,11 +139,11 @@ fn parse_level(words: [Str]) -> Level? {
 }
 
 // Reads what follows the command's name.
-fn parse_questions(line: Str, name: Str) -> Questions {
+fn parse_nest_source(line: Str, name: Str) -> NestSource {
   if has_thousands_comma(line) { fail Mistake.comma }
   rest = line.trim_chars(separators).trim_prefix(name)
   if rest.bytes.any(byte => byte.is_digit() or byte == '/') {
-    return :own(rest.split('/').map(text => parse_question(text)))
+    return :own(rest.split('/').map(text => parse_quiz_nest(text)))
   }
 
   words = words_in(rest)
@@ -151,7 +151,7 @@ fn parse_questions(line: Str, name: Str) -> Questions {
 }
 
 // The eggs are sorted, so that the coach recommends the same crack as the key lists first.
-fn parse_question(text: Str) -> List<Egg> {
+fn parse_quiz_nest(text: Str) -> List<Egg> {
   nest = words_in(text).map(word => parse_egg(word))
   if nest.is_empty() { fail Mistake.empty_nest }
   if eggs.has_only_primes(nest) { fail Mistake.only_primes }

@@ -105,10 +105,10 @@ test "slashes part a sheet's nests, with or without spaces" {
 }
 
 test "a quiz or a sheet with no digit or slash names a level, or the missed questions" {
-  (words, questions) =
-    each(("", Questions.dealt(none)), (" Hard", :dealt(:hard)), (",missed", :missed))
-  expect parse("quiz{words}") == :quiz(questions)
-  expect parse("sheet{words}") == :sheet(questions)
+  (words, source) =
+    each(("", NestSource.dealt(none)), (" Hard", :dealt(:hard)), (",missed", :missed))
+  expect parse("quiz{words}") == :quiz(source)
+  expect parse("sheet{words}") == :sheet(source)
   expect parse(each("quiz missed hard", "sheet easy missed", "quiz quiz")) fails :level
   expect parse(each("quiz missed 3", "sheet easy / hard")) fails :egg
 }

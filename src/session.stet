@@ -1,7 +1,7 @@
 // A sitting at the game: its state, what each command promises, and which part carries it out.
 import random { Rng }
 import ./coach
-import ./command { Command, Mistake, Questions }
+import ./command { Command, Mistake, NestSource }
 import ./deal { Level }
 import ./eggs { Crack, Egg }
 import ./game { Attempt, Foul, Game, Seat, Turn }
@@ -59,7 +59,7 @@ pub fn Session.obey(edit self, command: Command) {
   spec in_quiz = (old @quiz).is_running()
   claim if in_quiz or command is :quiz(_) | :sheet(_) { @keeps_game(old self) }
 
-  claim if in_quiz { @answers_in_quiz(old self, command) }
+  claim if in_quiz { @obeyed_in_quiz(old self, command) }
 
   // The coach is asked about the question's nest, or else the nest that's in play.
   claim before coach.advice(nest, _) {
@@ -73,21 +73,21 @@ pub fn Session.obey(edit self, command: Command) {
 
   claim if in_game and command is :new(_) { @has_winnable_deal() }
   claim if in_game and command is :mystery(_) { @has_mystery_deal() }
-  claim if in_game and command is :nest(nest) { @answers_nest(old self, nest) }
+  claim if in_game and command is :nest(nest) { @obeyed_nest(old self, nest) }
   claim if in_game and command is :opponent(_) { @goes_on_from([], (old @game).first_nest(), :one) }
-  claim if in_game and command is :again { @answers_again(old self) }
-  claim if in_game and command is :second { @answers_second(old self) }
-  claim if in_game and command is :undo { @answers_undo(old self) }
+  claim if in_game and command is :again { @obeyed_again(old self) }
+  claim if in_game and command is :second { @obeyed_second(old self) }
+  claim if in_game and command is :undo { @obeyed_undo(old self) }
 
   // The crack that was typed is the one that's played, for the player whose turn it was.
-  claim if in_game and command is :crack(attempt) { @answers_attempt(old self, attempt) }
+  claim if in_game and command is :crack(attempt) { @obeyed_crack(old self, attempt) }
 
   // A handicap is the one with that number, and the player that it's for can win it.
-  claim if in_game and command is :take_handicap(number) { @answers_handicap(old self, number) }
+  claim if in_game and command is :take_handicap(number) { @obeyed_take_handicap(old self, number) }
 
   // Only a bare `handicap` makes a list, which lasts until it's replaced or forgotten.
   claim if in_game and command is :list_handicaps {
-    @answers_list_handicaps(old self)
+    @obeyed_list_handicaps(old self)
   } else {
     @listed == if in_game and forgets_handicap(command) { none } else { old @listed }
   }
@@ -102,11 +102,11 @@ pub fn Session.obey(edit self, command: Command) {
   }
 
   // Only `quiz` starts a quiz, or changes what the last one missed.
-  claim if in_game and command is :quiz(questions) { @answers_quiz(old self, questions) }
+  claim if in_game and command is :quiz(source) { @obeyed_start_quiz(old self, source) }
   claim if in_game and command is not :quiz(_) { @quiz == old @quiz }
 
   // Asking changes nothing outside a quiz, not even the nests and replies that a seed will bring.
-  claim if is_question(command) or command is :stop { @is_unchanged(old self) }
+  claim if is_for_information(command) or command is :stop | :quit { @is_unchanged(old self) }
 
   if @quiz.is_running() and is_for_quiz(command) { return @obey_in_quiz(command) }
 
@@ -140,8 +140,8 @@ pub fn Session.obey(edit self, command: Command) {
     :list_handicaps => @list_handicaps()
     :take_handicap(number) => @take_handicap(number)
     :undo => @undo()
-    :quiz(questions) => @start_quiz(questions)
-    :sheet(questions) => @print_sheet(questions)
+    :quiz(source) => @start_quiz(source)
+    :sheet(source) => @print_sheet(source)
     :stop => Console.print("There's no quiz to stop.")
     :rules => Console.print(help.rules)
     :help => Console.print(help.commands)

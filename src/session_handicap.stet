@@ -22,7 +22,7 @@ fn Session.fresh_listing(edit self) -> Listing {
 }
 
 fn Session.list_handicaps(edit self) {
-  claim @answers_list_handicaps(old self)
+  claim @obeyed_list_handicaps(old self)
   claim if (old self).is_in_order() { @is_in_order() }
 
   nest = @nest_to_tilt()
@@ -46,7 +46,7 @@ fn Session.list_handicaps(edit self) {
 
 fn Session.take_handicap(edit self, number: Int) {
   proved require @is_in_order()
-  claim @answers_handicap(old self, number)
+  claim @obeyed_take_handicap(old self, number)
   claim @is_in_order()
 
   listing = @listed else @fresh_listing()

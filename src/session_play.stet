@@ -21,7 +21,7 @@ fn Session.deal_mystery(edit self) {
 }
 
 fn Session.use_nest(edit self, nest: [Egg]) {
-  claim @answers_nest(old self, nest)
+  claim @obeyed_nest(old self, nest)
   claim @in_force == if eggs.can_crack(nest) { none } else { old @in_force }
   claim @listed == if eggs.can_crack(nest) { none } else { old @listed }
   claim if (old self).is_in_order() { @is_in_order() }
@@ -38,7 +38,7 @@ fn Session.change_opponent(edit self, opponent: Opponent) {
 }
 
 fn Session.go_second(edit self) {
-  claim @answers_second(old self)
+  claim @obeyed_second(old self)
   claim if (old self).is_in_order() { @is_in_order() }
 
   if not @game.turns.is_empty() {
@@ -56,7 +56,7 @@ fn Session.begin_afresh(edit self, nest: [Egg]) {
 
 fn Session.restart(edit self) {
   proved require if @in_force is some(taken) { not is_hens(taken.helped, @opponent) }
-  claim @answers_again(old self)
+  claim @obeyed_again(old self)
   claim if (old self).is_in_order() { @is_in_order() }
 
   Handicap { offer, helped } = @in_force else return @begin(@game.first_nest(), :one)
@@ -71,7 +71,7 @@ fn Session.begin(edit self, nest: [Egg], starter: Seat) {
 }
 
 fn Session.crack(edit self, attempt: Attempt) {
-  claim @answers_attempt(old self, attempt)
+  claim @obeyed_crack(old self, attempt)
   claim if (old self).is_in_order() { @is_in_order() }
 
   crack = game.referee(@game.nest, attempt) catch foul {
@@ -123,7 +123,7 @@ fn Session.carry_on(edit self) {
 
 // Against the Hen, this takes back her reply too.
 fn Session.undo(edit self) {
-  claim @answers_undo(old self)
+  claim @obeyed_undo(old self)
   claim if (old self).is_in_order() { @is_in_order() }
 
   at = @game.turns.find_last_where(turn => @player(turn.seat).is_human())

@@ -1,31 +1,31 @@
 // How a Session runs a quiz, while its game waits.
 part of session
 
-fn Session.start_quiz(edit self, questions: Questions) {
-  claim @answers_quiz(old self, questions) and @keeps_game(old self)
+fn Session.start_quiz(edit self, source: NestSource) {
+  claim @obeyed_start_quiz(old self, source) and @keeps_game(old self)
 
-  nests = @gather_nests(questions) else return
+  nests = @gather_nests(source) else return
   @quiz = Quiz.new(nests)
   @show_quiz()
 }
 
-fn Session.print_sheet(edit self, questions: Questions) {
+fn Session.print_sheet(edit self, source: NestSource) {
   claim @keeps_game(old self)
-  claim before sheet.write(nests, _) { (old self).asks(questions, nests) }
+  claim before sheet.write(nests, _) { (old self).gets_from(source, nests) }
 
-  nests = @gather_nests(questions) else return
+  nests = @gather_nests(source) else return
   Console.print(sheet.write(nests, edit @worths))
 }
 
 // Returns none if there's nothing to ask, and tells the student so.
-fn Session.gather_nests(edit self, questions: Questions) -> List<List<Egg>>? {
+fn Session.gather_nests(edit self, source: NestSource) -> List<List<Egg>>? {
   claim if result is some(found) {
-    not found.is_empty() and (old self).asks(questions, found)
+    not found.is_empty() and (old self).gets_from(source, found)
   } else {
-    (old self).asks(questions, [])
+    (old self).gets_from(source, [])
   }
 
-  nests = match questions {
+  nests = match source {
     :dealt(level) => {
       @level = level else @level
       deal.quiz(@level, edit @worths, edit @rng)
@@ -42,12 +42,12 @@ fn Session.gather_nests(edit self, questions: Questions) -> List<List<Egg>>? {
   nests
 }
 
-// Whether a running quiz answers the command. The others work as ever.
+// Whether a running quiz takes over the command. The others work as ever.
 fn is_for_quiz(command: Command) -> Bool { command is not :tree(_, _) | :rules | :help | :quit }
 
 fn Session.obey_in_quiz(edit self, command: Command) {
   proved require @quiz.is_running()
-  claim @answers_in_quiz(old self, command)
+  claim @obeyed_in_quiz(old self, command)
   claim if (old self).is_in_order() { @is_in_order() }
 
   match command {

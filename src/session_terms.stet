@@ -34,15 +34,8 @@ spec fn is_up_to_strength(turn: Turn, opponent: Opponent) -> Bool {
   }
 }
 
-spec fn is_question(command: Command) -> Bool {
-  command is :look
-    | :ask_coach(_)
-    | :tree(_, _)
-    | :review
-    | :list_handicaps
-    | :rules
-    | :help
-    | :quit
+spec fn is_for_information(command: Command) -> Bool {
+  command is :look | :ask_coach(_) | :tree(_, _) | :review | :list_handicaps | :rules | :help
 }
 
 spec fn level_named(command: Command) -> Level? {
@@ -97,11 +90,11 @@ spec fn Session.has_mystery_deal(self) -> Bool {
   @has_deal() and any deal.mystery returned nest { nest == @game.nest }
 }
 
-spec fn Session.answers_nest(self, before: Session, nest: [Egg]) -> Bool {
+spec fn Session.obeyed_nest(self, before: Session, nest: [Egg]) -> Bool {
   if eggs.can_crack(nest) { @goes_on_from([], nest, :one) } else { @is_unchanged(before) }
 }
 
-spec fn Session.answers_again(self, before: Session) -> Bool {
+spec fn Session.obeyed_again(self, before: Session) -> Bool {
   if before.in_force is some(taken) {
     @starts(taken.offer, taken.helped)
   } else {
@@ -109,7 +102,7 @@ spec fn Session.answers_again(self, before: Session) -> Bool {
   }
 }
 
-spec fn Session.answers_second(self, before: Session) -> Bool {
+spec fn Session.obeyed_second(self, before: Session) -> Bool {
   was = before.game
   if was.turns.is_empty() {
     @goes_on_from([], was.nest, was.to_move.other())
@@ -119,7 +112,7 @@ spec fn Session.answers_second(self, before: Session) -> Bool {
 }
 
 // The game is back to just before the last crack that a person made, if there was one.
-spec fn Session.answers_undo(self, before: Session) -> Bool {
+spec fn Session.obeyed_undo(self, before: Session) -> Bool {
   turns = before.game.turns
   if turns.all(turn => is_hens(turn.seat, before.opponent)) { return @is_unchanged(before) }
 
@@ -139,7 +132,7 @@ spec fn is_legal(nest: [Egg], attempt: Attempt) -> Bool {
 }
 
 // A legal attempt is played with just its two factors, and a foul changes nothing.
-spec fn Session.answers_attempt(self, before: Session, attempt: Attempt) -> Bool {
+spec fn Session.obeyed_crack(self, before: Session, attempt: Attempt) -> Bool {
   was = before.game
   if not is_legal(was.nest, attempt) { return @is_unchanged(before) }
 
@@ -162,7 +155,7 @@ spec fn Session.seat_in_need(self) -> Seat {
 }
 
 // What's offered replaces the list, and if nothing is, there's no list.
-spec fn Session.answers_list_handicaps(self, before: Session) -> Bool {
+spec fn Session.obeyed_list_handicaps(self, before: Session) -> Bool {
   any handicap.offers(nest, _) returned offers {
     before.is_tilted_by(nest, offers)
       and if @listed is some(listing) {
@@ -176,7 +169,7 @@ spec fn Session.answers_list_handicaps(self, before: Session) -> Bool {
 }
 
 // A number picks from the last list. With no list, it picks from what would be listed now.
-spec fn Session.answers_handicap(self, before: Session, number: Int) -> Bool {
+spec fn Session.obeyed_take_handicap(self, before: Session, number: Int) -> Bool {
   if before.listed is some(listing) {
     @picks(before, number, listing.offers, listing.helped)
   } else {
@@ -207,8 +200,9 @@ spec fn Session.took_wrong_side(self) -> Bool {
     and eggs.can_win(opening.nest) == (opening.seat is :two)
 }
 
-spec fn Session.asks(self, questions: Questions, nests: [List<Egg>]) -> Bool {
-  match questions {
+// These are nests that the source could give this session.
+spec fn Session.gets_from(self, source: NestSource, nests: [List<Egg>]) -> Bool {
+  match source {
     :dealt(level) => deal.is_fair_quiz(level else @level, nests)
     :own(typed) => nests == typed
     :missed => nests == @quiz.unscored()
@@ -216,13 +210,13 @@ spec fn Session.asks(self, questions: Questions, nests: [List<Egg>]) -> Bool {
 }
 
 // A quiz starts with no points and no help. With nothing to ask, the last one is kept.
-spec fn Session.answers_quiz(self, before: Session, questions: Questions) -> Bool {
-  if before.asks(questions, []) { return @quiz == before.quiz }
-  @quiz.is_fresh() and before.asks(questions, @quiz.nests())
+spec fn Session.obeyed_start_quiz(self, before: Session, source: NestSource) -> Bool {
+  if before.gets_from(source, []) { return @quiz == before.quiz }
+  @quiz.is_fresh() and before.gets_from(source, @quiz.nests())
 }
 
 // Only an answer, `hint`, `why` and `stop` change a running quiz, and they change nothing else.
-spec fn Session.answers_in_quiz(self, before: Session, command: Command) -> Bool {
+spec fn Session.obeyed_in_quiz(self, before: Session, command: Command) -> Bool {
   was = before.quiz
   asked = was.questions.get(was.at) else return false
   @is_unchanged(before) and match command {
