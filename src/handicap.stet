@@ -1,4 +1,4 @@
-// Small changes to a nest that tilt it toward one player.
+// A handicap is a small change to a nest that favors one player, its beneficiary.
 import ./eggs { Crack, Egg }
 import ./worth { Worth, Worths }
 

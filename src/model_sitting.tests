@@ -4,8 +4,8 @@ import ./model { Move }
 
 type Player = Int where 1 <= it <= 2
 data Played { player: Player, nest: List<Int>, move: Move }
-data Tilt { helped: Player, starter: Player }
-data Choices { helped: Player, offers: List<model.Handicap> }
+data InForce { beneficiary: Player, starter: Player }
+data Choices { beneficiary: Player, offers: List<model.Handicap> }
 
 pub data Sitting {
   opponent: Text,
@@ -13,10 +13,10 @@ pub data Sitting {
   nest: List<Int> = [],
   player: Player = 1,
   played: List<Played> = [],
-  tilt: Tilt? = none,            // The handicap that's in force.
+  handicap: InForce? = none,
   listing: Choices? = none,      // The last list of handicaps that was shown.
   to_ask: List<List<Int>> = [],  // What's left of the quiz, from the question that's showing.
-  is_helped: Bool = false,
+  had_help: Bool = false,
   points: Int = 0,
   missed: List<List<Int>> = [],
   seen: Map<List<Int>, Bool> = Map(),
@@ -64,16 +64,16 @@ fn Sitting.begin(edit self, nest: [Int], player: Player) {
   @expect_status()
 }
 
-fn Sitting.begin_untilted(edit self, nest: [Int]) {
-  @tilt = none
+fn Sitting.begin_without_handicap(edit self, nest: [Int]) {
+  @handicap = none
   @listing = none
   @begin(nest, 1)
 }
 
 fn Sitting.expect_rematch(edit self) {
-  tilt = @tilt else return @begin(@start, 1)
-  @begin(@start, tilt.starter)
-  expect model.can_force_win(@nest, edit @seen) == (@player == tilt.helped)
+  handicap = @handicap else return @begin(@start, 1)
+  @begin(@start, handicap.starter)
+  expect model.can_force_win(@nest, edit @seen) == (@player == handicap.beneficiary)
 }
 
 fn Sitting.expect_status(edit self) {
@@ -166,7 +166,7 @@ fn Sitting.expect_deal(edit self, is_winnable: Bool) {
   expect @next_line().starts_with(if is_winnable { "A new easy nest." } else { "A mystery nest." })
   nest = model.eggs_shown(@screen.join("\n"))
   expect not is_winnable or model.can_force_win(nest, edit @seen)
-  @begin_untilted(nest)
+  @begin_without_handicap(nest)
 }
 
 fn Sitting.expect_undo(edit self) {
@@ -226,11 +226,11 @@ const no_such_handicap = "Type handicap to see the choices, and then pick one, l
 
 fn Sitting.expect_handicap(edit self, number: Int?) {
   nest = copy if @is_over() { @start } else { @nest }
-  Choices { helped, offers } = if number is not none and @listing is some(shown) {
+  Choices { beneficiary, offers } = if number is not none and @listing is some(shown) {
     copy shown
   } else {
     Choices {
-      helped: if @opponent == "friend" { @player } else { 1 },
+      beneficiary: if @opponent == "friend" { @player } else { 1 },
       offers: model.handicaps(nest, edit @seen),
     }
   }
@@ -238,10 +238,10 @@ fn Sitting.expect_handicap(edit self, number: Int?) {
   if number is some(taken) {
     offer = offers.get(taken - 1) else return @expect_line(no_such_handicap)
     @expect_line(offer.wording)
-    starter: Player = if offer.goes_second { 3 - helped } else { helped }
-    @tilt = Tilt { helped, starter }
+    starter: Player = if offer.goes_second { 3 - beneficiary } else { beneficiary }
+    @handicap = InForce { beneficiary, starter }
     @begin(offer.nest, starter)
-    expect model.can_force_win(@nest, edit @seen) == (@player == helped)
+    expect model.can_force_win(@nest, edit @seen) == (@player == beneficiary)
   } else if offers.is_empty() {
     @listing = none
     @expect_line("No handicap makes this winnable nest easier: {model.shown(nest)}")
@@ -249,8 +249,8 @@ fn Sitting.expect_handicap(edit self, number: Int?) {
       @expect_line("Player {3 - @played[@played.size - 1].player} can win it by going first.")
     }
   } else {
-    @listing = Choices { helped, offers }
-    name = if @opponent == "friend" { @name(helped) } else { "you" }
+    @listing = Choices { beneficiary, offers }
+    name = if @opponent == "friend" { @name(beneficiary) } else { "you" }
     @expect_line("Ways to give {name} a better chance with {model.shown(nest)}")
     for at, offer in offers { @expect_line("  {at + 1}. {offer.wording}") }
     expect @next_line().starts_with("To start a game with one")
@@ -285,7 +285,7 @@ fn Sitting.expect_mark(edit self, answer: Move?) {
   is_right = if answer is some(move) { winning.has(move) } else { winning.is_empty() }
   advice = if winning.first() is some(move) { "{equation(move)} wins." } else { "Go second." }
   if is_right {
-    @expect_line(if @is_helped { "Right, with help." } else { "Right!" })
+    @expect_line(if @had_help { "Right, with help." } else { "Right!" })
   } else if answer is some(move) {
     replies = model.winning_moves(model.after(nest, move), edit @seen)
     @expect_line("Not quite: the reply {equation(replies[0])} beats that. {advice}")
@@ -293,8 +293,8 @@ fn Sitting.expect_mark(edit self, answer: Move?) {
     @expect_line("Not quite: {advice}")
   }
 
-  if is_right and not @is_helped { @points += 1 } else { @missed.push(nest) }
-  @is_helped = false
+  if is_right and not @had_help { @points += 1 } else { @missed.push(nest) }
+  @had_help = false
   @expect_question()
 }
 
@@ -308,13 +308,13 @@ fn Sitting.expect_in_quiz(edit self, line: Str) {
     }
     ["second"] => @expect_mark(none)
     ["hint" | "why"] => {
-      @is_helped = true
+      @had_help = true
       @expect_advice(nest, is_hint: line == "hint")
     }
     ["look"] => @expect_question()
     ["stop"] => {
       @missed.append(replace(edit @to_ask, []))
-      @is_helped = false
+      @had_help = false
       @expect_question()
     }
     else => @expect_line("Finish the quiz first, or type stop.")
@@ -351,7 +351,7 @@ pub fn Sitting.expect_output(edit self, line: Str) {
     ["nest", a, b] => if model.moves([number(a), number(b)]).is_empty() {
       expect @next_line().starts_with("Primes can't be cracked")
     } else {
-      @begin_untilted([number(a), number(b)])
+      @begin_without_handicap([number(a), number(b)])
     }
     ["new"] => @expect_deal(is_winnable: true)
     ["mystery"] => @expect_deal(is_winnable: false)
@@ -359,7 +359,7 @@ pub fn Sitting.expect_output(edit self, line: Str) {
     ["opponent", name] => {
       @opponent = name
       expect @next_line().contains(greeting(name))
-      @begin_untilted(@start)
+      @begin_without_handicap(@start)
     }
     ["second"] if @played.is_empty() => @begin(@start, 3 - @player)
     ["second"] => expect @next_line().starts_with("It's too late")

@@ -98,7 +98,7 @@ pub fn Session.obey(edit self, command: Command) {
   }
 
   claim if in_game and command is :again and old @in_force is some(taken) {
-    @game.favors(taken.helped)
+    @game.favors(taken.beneficiary)
   }
 
   // Only `quiz` starts a quiz, or changes what the last one missed.

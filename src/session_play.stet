@@ -55,12 +55,15 @@ fn Session.begin_afresh(edit self, nest: [Egg]) {
 }
 
 fn Session.restart(edit self) {
-  proved require if @in_force is some(taken) { not is_hens(taken.helped, @opponent) }
+  proved require if @in_force is some(taken) { not is_hens(taken.beneficiary, @opponent) }
   claim @obeyed_again(old self)
   claim if (old self).is_in_order() { @is_in_order() }
 
-  Handicap { offer, helped } = @in_force else return @begin(@game.first_nest(), :one)
-  @begin(offer.make_nest(), if offer.change is :go_second { helped.other() } else { helped })
+  Handicap { offer, beneficiary } = @in_force else return @begin(@game.first_nest(), :one)
+  @begin(
+    offer.make_nest(),
+    if offer.change is :go_second { beneficiary.other() } else { beneficiary },
+  )
 }
 
 fn Session.begin(edit self, nest: [Egg], starter: Seat) {

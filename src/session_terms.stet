@@ -9,10 +9,10 @@ pub spec fn Session.is_in_order(self) -> Bool {
     and not (is_hens(@game.to_move, @opponent) and eggs.can_crack(@game.nest))
     and every turn in @game.turns { turn.seat is :one or is_up_to_strength(turn, @opponent) }
     and if @in_force is some(taken) {
-      taken.offer.nest() == @game.first_nest() and not is_hens(taken.helped, @opponent)
+      taken.offer.nest() == @game.first_nest() and not is_hens(taken.beneficiary, @opponent)
     }
     and if @listed is some(listing) {
-      not is_hens(listing.helped, @opponent)
+      not is_hens(listing.beneficiary, @opponent)
         and every offer in listing.offers { eggs.can_crack(offer.nest()) }
     }
 }
@@ -96,7 +96,7 @@ spec fn Session.obeyed_nest(self, before: Session, nest: [Egg]) -> Bool {
 
 spec fn Session.obeyed_again(self, before: Session) -> Bool {
   if before.in_force is some(taken) {
-    @starts(taken.offer, taken.helped)
+    @starts(taken.offer, taken.beneficiary)
   } else {
     @goes_on_from([], before.game.first_nest(), :one)
   }
@@ -145,23 +145,24 @@ spec fn Session.obeyed_crack(self, before: Session, attempt: Attempt) -> Bool {
 }
 
 // These are changes to the nest as it stands, or to the starting nest once the game is over.
-spec fn Session.is_tilted_by(self, nest: [Egg], offers: [Offer]) -> Bool {
-  tilted = if eggs.can_crack(@game.nest) { @game.nest } else { @game.first_nest() }
-  nest == tilted and every offer in offers { offer.change.leads(tilted, offer.nest()) }
+spec fn Session.could_offer(self, nest: [Egg], offers: [Offer]) -> Bool {
+  due_nest = if eggs.can_crack(@game.nest) { @game.nest } else { @game.first_nest() }
+  nest == due_nest and every offer in offers { offer.change.leads(due_nest, offer.nest()) }
 }
 
-spec fn Session.seat_in_need(self) -> Seat {
+// This is what `next_beneficiary` has to return. It's written out again, so that a slip is caught.
+spec fn Session.due_beneficiary(self) -> Seat {
   if @opponent is :friend { @game.to_move } else { :one }
 }
 
 // What's offered replaces the list, and if nothing is, there's no list.
 spec fn Session.obeyed_list_handicaps(self, before: Session) -> Bool {
   any handicap.offers(nest, _) returned offers {
-    before.is_tilted_by(nest, offers)
+    before.could_offer(nest, offers)
       and if @listed is some(listing) {
         not offers.is_empty()
           and listing.offers == offers
-          and listing.helped == before.seat_in_need()
+          and listing.beneficiary == before.due_beneficiary()
       } else {
         offers.is_empty()
       }
@@ -171,23 +172,29 @@ spec fn Session.obeyed_list_handicaps(self, before: Session) -> Bool {
 // A number picks from the last list. With no list, it picks from what would be listed now.
 spec fn Session.obeyed_take_handicap(self, before: Session, number: Int) -> Bool {
   if before.listed is some(listing) {
-    @picks(before, number, listing.offers, listing.helped)
+    @picks(before, number, listing.offers, listing.beneficiary)
   } else {
     any handicap.offers(nest, _) returned offers {
-      before.is_tilted_by(nest, offers) and @picks(before, number, offers, before.seat_in_need())
+      before.could_offer(nest, offers) and @picks(before, number, offers, before.due_beneficiary())
     }
   }
 }
 
 // A number that's on the list starts that offer and puts it in force. Any other changes nothing.
-spec fn Session.picks(self, before: Session, number: Int, offers: [Offer], helped: Seat) -> Bool {
+spec fn Session.picks(
+  self,
+  before: Session,
+  number: Int,
+  offers: [Offer],
+  beneficiary: Seat,
+) -> Bool {
   offer = offers.get(number - 1) else return @is_unchanged(before)
-  @starts(offer, helped) and @in_force == Handicap { offer, helped }
+  @starts(offer, beneficiary) and @in_force == Handicap { offer, beneficiary }
 }
 
-spec fn Session.starts(self, offer: Offer, helped: Seat) -> Bool {
-  starter = if offer.change is :go_second { helped.other() } else { helped }
-  @goes_on_from([], offer.nest(), starter) and @game.favors(helped)
+spec fn Session.starts(self, offer: Offer, beneficiary: Seat) -> Bool {
+  starter = if offer.change is :go_second { beneficiary.other() } else { beneficiary }
+  @goes_on_from([], offer.nest(), starter) and @game.favors(beneficiary)
 }
 
 spec fn is_missed_by(turn: Turn, seat: Seat) -> Bool { turn.seat == seat and is_slip(turn) }
