@@ -85,16 +85,18 @@ pub fn Session.obey(edit self, command: Command) {
   // A handicap is the one with that number, and the player that it's for can win it.
   claim if in_game and command is :take_handicap(number) { @obeyed_take_handicap(old self, number) }
 
+  spec forgets_both = in_game and forgets_handicap_and_list(command)
+
   // Only a bare `handicap` makes a list, which lasts until it's replaced or forgotten.
   claim if in_game and command is :list_handicaps {
     @obeyed_list_handicaps(old self)
   } else {
-    @listed == if in_game and forgets_handicap(command) { none } else { old @listed }
+    @listed == if forgets_both { none } else { old @listed }
   }
 
   // A handicap lasts until it's replaced or forgotten, and no rematch is lost for its player.
   claim if command is not :take_handicap(_) {
-    @in_force == if in_game and forgets_handicap(command) { none } else { old @in_force }
+    @in_force == if forgets_both { none } else { old @in_force }
   }
 
   claim if in_game and command is :again and old @in_force is some(taken) {
@@ -106,7 +108,9 @@ pub fn Session.obey(edit self, command: Command) {
   claim if in_game and command is not :quiz(_) { @quiz == old @quiz }
 
   // Asking changes nothing outside a quiz, not even the nests and replies that a seed will bring.
-  claim if is_for_information(command) or command is :stop | :quit { @is_unchanged(old self) }
+  claim if is_for_information(command) or command is :stop | :quit {
+    @keeps_game_and_deals(old self)
+  }
 
   if @quiz.is_running() and is_for_quiz(command) { return @obey_in_quiz(command) }
 
@@ -131,7 +135,7 @@ pub fn Session.obey(edit self, command: Command) {
       @deal_mystery()
     }
     :nest(nest) => @use_nest(nest)
-    :again => @restart()
+    :again => @restart_keeping_handicap()
     :second => @go_second()
     :opponent(opponent) => @change_opponent(opponent)
     :ask_coach(request) => @ask_coach(request)

@@ -58,5 +58,5 @@ fn Session.take_handicap(edit self, number: Int) {
   offer = listing.offers[number - 1]
   Console.print(offer.describe())
   @in_force = Handicap { offer, beneficiary: listing.beneficiary }
-  @restart()
+  @restart_keeping_handicap()
 }

@@ -8,7 +8,7 @@ fn Session.deal_winnable(edit self) {
 
   nest = deal.winnable(@level, edit @worths, edit @rng)
   Console.print("A new {@level.name} nest. It's winnable, if you find the right first crack.")
-  @begin_afresh(nest)
+  @begin_without_handicap(nest)
 }
 
 fn Session.deal_mystery(edit self) {
@@ -17,7 +17,7 @@ fn Session.deal_mystery(edit self) {
 
   nest = deal.mystery(@level, edit @worths, edit @rng)
   Console.print("A mystery nest. Crack an egg if you think it pays to go first, or type second.")
-  @begin_afresh(nest)
+  @begin_without_handicap(nest)
 }
 
 fn Session.use_nest(edit self, nest: [Egg]) {
@@ -28,13 +28,13 @@ fn Session.use_nest(edit self, nest: [Egg]) {
 
   if eggs.has_only_primes(nest) { return Console.print(Mistake.only_primes.advice) }
 
-  @begin_afresh(nest)
+  @begin_without_handicap(nest)
 }
 
 fn Session.change_opponent(edit self, opponent: Opponent) {
   @opponent = opponent
   Console.print(opponent.introduction())
-  @begin_afresh(@game.first_nest())
+  @begin_without_handicap(@game.first_nest())
 }
 
 fn Session.go_second(edit self) {
@@ -45,28 +45,31 @@ fn Session.go_second(edit self) {
     return Console.print("It's too late for that: an egg has been cracked.")
   }
 
-  @begin(@game.first_nest(), @game.to_move.other())
+  @begin_keeping_handicap(@game.first_nest(), @game.to_move.other())
 }
 
-fn Session.begin_afresh(edit self, nest: [Egg]) {
+// The last list of handicaps is forgotten too.
+fn Session.begin_without_handicap(edit self, nest: [Egg]) {
   @in_force = none
   @listed = none
-  @begin(nest, :one)
+  @begin_keeping_handicap(nest, :one)
 }
 
-fn Session.restart(edit self) {
+// Starts the game that the handicap in force gives, or with none, the same nest again.
+fn Session.restart_keeping_handicap(edit self) {
   proved require if @in_force is some(taken) { not is_hens(taken.beneficiary, @opponent) }
   claim @obeyed_again(old self)
   claim if (old self).is_in_order() { @is_in_order() }
 
-  Handicap { offer, beneficiary } = @in_force else return @begin(@game.first_nest(), :one)
-  @begin(
+  Handicap { offer, beneficiary } =
+    @in_force else return @begin_keeping_handicap(@game.first_nest(), :one)
+  @begin_keeping_handicap(
     offer.make_nest(),
     if offer.change is :go_second { beneficiary.other() } else { beneficiary },
   )
 }
 
-fn Session.begin(edit self, nest: [Egg], starter: Seat) {
+fn Session.begin_keeping_handicap(edit self, nest: [Egg], starter: Seat) {
   claim @goes_on_from([], nest, starter)
 
   @game = Game.new(nest, starter)

@@ -45,7 +45,7 @@ spec fn level_named(command: Command) -> Level? {
   }
 }
 
-spec fn forgets_handicap(command: Command) -> Bool {
+spec fn forgets_handicap_and_list(command: Command) -> Bool {
   command is :new(_) | :mystery(_) | :opponent(_)
     or (command is :nest(nest) and eggs.can_crack(nest))
 }
@@ -56,9 +56,10 @@ spec fn Session.keeps_game(self, before: Session) -> Bool {
   @game == before.game and @in_force == before.in_force and @opponent == before.opponent
 }
 
-// This leaves out the quiz and the list of handicaps, which have claims of their own, and the
-// worths, which are proved right whatever they remember.
-spec fn Session.is_unchanged(self, before: Session) -> Bool {
+// The game is as it was, and so are the deals and the Hen's picks that are still to come. The quiz
+// and the list of handicaps have claims of their own, and the worths are right whatever they
+// remember.
+spec fn Session.keeps_game_and_deals(self, before: Session) -> Bool {
   @keeps_game(before) and @level == before.level and identical(@rng, before.rng)
 }
 
@@ -91,7 +92,7 @@ spec fn Session.has_mystery_deal(self) -> Bool {
 }
 
 spec fn Session.obeyed_nest(self, before: Session, nest: [Egg]) -> Bool {
-  if eggs.can_crack(nest) { @goes_on_from([], nest, :one) } else { @is_unchanged(before) }
+  if eggs.can_crack(nest) { @goes_on_from([], nest, :one) } else { @keeps_game_and_deals(before) }
 }
 
 spec fn Session.obeyed_again(self, before: Session) -> Bool {
@@ -107,14 +108,14 @@ spec fn Session.obeyed_second(self, before: Session) -> Bool {
   if was.turns.is_empty() {
     @goes_on_from([], was.nest, was.to_move.other())
   } else {
-    @is_unchanged(before)
+    @keeps_game_and_deals(before)
   }
 }
 
 // The game is back to just before the last crack that a person made, if there was one.
 spec fn Session.obeyed_undo(self, before: Session) -> Bool {
   turns = before.game.turns
-  if turns.all(turn => is_hens(turn.seat, before.opponent)) { return @is_unchanged(before) }
+  if turns.all(turn => is_hens(turn.seat, before.opponent)) { return @keeps_game_and_deals(before) }
 
   at = @game.turns.size
   turns.get(at) is some(undone)
@@ -134,7 +135,7 @@ spec fn is_legal(nest: [Egg], attempt: Attempt) -> Bool {
 // A legal attempt is played with just its two factors, and a foul changes nothing.
 spec fn Session.obeyed_crack(self, before: Session, attempt: Attempt) -> Bool {
   was = before.game
-  if not is_legal(was.nest, attempt) { return @is_unchanged(before) }
+  if not is_legal(was.nest, attempt) { return @keeps_game_and_deals(before) }
 
   @game.turns.get(was.turns.size) is some(turn)
     and turn.seat == was.to_move
@@ -188,7 +189,7 @@ spec fn Session.picks(
   offers: [Offer],
   beneficiary: Seat,
 ) -> Bool {
-  offer = offers.get(number - 1) else return @is_unchanged(before)
+  offer = offers.get(number - 1) else return @keeps_game_and_deals(before)
   @starts(offer, beneficiary) and @in_force == Handicap { offer, beneficiary }
 }
 
@@ -226,7 +227,7 @@ spec fn Session.obeyed_start_quiz(self, before: Session, source: NestSource) -> 
 spec fn Session.obeyed_in_quiz(self, before: Session, command: Command) -> Bool {
   was = before.quiz
   asked = was.questions.get(was.at) else return false
-  @is_unchanged(before) and match command {
+  @keeps_game_and_deals(before) and match command {
     :crack(attempt) if is_legal(asked.nest, attempt) => Crack.of(
       attempt.a * attempt.b,
       attempt.a,
