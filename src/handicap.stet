@@ -28,6 +28,10 @@ spec fn Change.after(self, nest: [Egg]) -> [Egg] {
 // How many of a nest's first cracks win.
 data Odds { winning: Size, legal: Size }
 
+fn Odds.improve_on(self, now: Odds) -> Bool {
+  @winning > 0 and (now.winning == 0 or @winning * now.legal > now.winning * @legal)
+}
+
 // The list has each crack that the nest allows, just once, in any order.
 spec fn are_first_cracks(cracks: [Crack], nest: [Egg]) -> Bool {
   every crack: Crack { cracks.count_of(crack) == Int(nest.has(crack.egg)) }
@@ -75,13 +79,20 @@ pub fn offers(nest: [Egg], edit worths: Worths) -> List<Offer> {
   tally = Tally.of(nest, edit worths)
   now = tally.odds()
   var found = List<Offer>()
-  for change in egg_changes(nest) {
+  for egg in removable_eggs(nest) {
     invariant every offer in found { offer.change.leads(nest, offer.nest()) }
     invariant every offer in found { offer.odds.are_true_of(offer.nest()) }
 
-    then = tally.odds_after(change, edit worths)
-    is_better = now.winning == 0 or then.winning * now.legal > now.winning * then.legal
-    if then.winning > 0 and is_better { found.push(Offer { change, from, odds: then }) }
+    odds = tally.odds_without(egg, edit worths)
+    if odds.improve_on(now) { found.push(Offer { change: :remove(egg), from, odds }) }
+  }
+
+  for egg in spare_eggs {
+    invariant every offer in found { offer.change.leads(nest, offer.nest()) }
+    invariant every offer in found { offer.odds.are_true_of(offer.nest()) }
+
+    odds = tally.odds_with(egg, edit worths)
+    if odds.improve_on(now) { found.push(Offer { change: :add(egg), from, odds }) }
   }
 
   if now.winning == 0 { found.push(Offer { change: :go_second, from, odds: now }) }
@@ -90,8 +101,15 @@ pub fn offers(nest: [Egg], edit worths: Worths) -> List<Offer> {
 
 // A nest's first cracks, counted by their swings. That gives the odds after any change, without
 // factoring the other eggs again.
-type Tally { nest: List<Egg>, total: Worth, cracks: List<Crack>, by_swing: Map<Worth, Int> }
+type Tally {
+  nest: List<Egg>,
+  total: Worth,
+  legal: Size,
+  by_swing: Map<Worth, Int>,
+  cracks: ProofOnly<List<Crack>>,  // What was counted. Only the claims need it.
+}
   claim @total == worth.nest_worth(@nest) and are_first_cracks(@cracks, @nest)
+  claim @legal == @cracks.size
   claim every swing: Worth {
     (@by_swing.get(swing) else 0) == count_swings(@cracks, swing)
   }
@@ -113,7 +131,13 @@ fn Tally.of(nest: [Egg], edit worths: Worths) -> Tally {
     by_swing.increment(worths.swing(crack))
   }
 
-  Tally { nest, total: worths.of_nest(nest), cracks, by_swing }
+  Tally {
+    nest,
+    total: worths.of_nest(nest),
+    legal: cracks.size,
+    by_swing,
+    cracks: proof_only(cracks),
+  }
 }
 
 fn Tally.with_swing(self, swing: Worth) -> Int { @by_swing.get(swing) else 0 }
@@ -122,47 +146,53 @@ fn Tally.odds(self) -> Odds {
   claim (result.winning > 0) == eggs.can_win(@nest)
   claim result.are_true_of(@nest)
 
-  odds = Odds { winning: @with_swing(@total), legal: @cracks.size }
+  odds = Odds { winning: @with_swing(@total), legal: @legal }
   proof swings_give_odds(odds, @nest, @cracks)
   odds
 }
 
-fn Tally.odds_after(self, change: Change, edit worths: Worths) -> Odds {
-  proved require if change is :remove(egg) { @nest.has(egg) }
-  claim (result.winning > 0) == eggs.can_win(change.after(@nest))
-  claim result.are_true_of(change.after(@nest))
-
-  // The egg's own cracks go or come with it, unless a twin has them too.
-  (egg, sign) = match change {
-    :remove(egg) => (egg, if @nest.count(other => other == egg) > 1 { 0 } else { -1 })
-    :add(egg) => (egg, if @nest.has(egg) { 0 } else { 1 })
-    :go_second => return @odds()
-  }
+// The odds once the egg is put in. Its cracks come with it, unless a twin has them already.
+fn Tally.odds_with(self, egg: Egg, edit worths: Worths) -> Odds {
+  claim (result.winning > 0) == eggs.can_win(Change.add(egg).after(@nest))
+  claim result.are_true_of(Change.add(egg).after(@nest))
 
   own = Tally.of([egg], edit worths)
   total = @total ^ own.total
-  odds = Odds {
-    winning: @with_swing(total) + sign * own.with_swing(total),
-    legal: @cracks.size + sign * own.cracks.size,
+  var odds = Odds { winning: @with_swing(total), legal: @legal }
+  if not @nest.has(egg) {
+    odds.winning += own.with_swing(total)
+    odds.legal += own.legal
   }
 
-  if change is :add(_) {
-    proof odds_with_egg(odds, self, own, egg)
-  } else {
-    proof odds_without_egg(odds, self, own, egg)
-  }
-
+  proof odds_with_egg(odds, self, own, egg)
   odds
 }
 
-fn egg_changes(nest: [Egg]) -> List<Change> {
-  claim every change in result {
-    if change is :remove(egg) { nest.has(egg) }
+// The odds once the egg is taken out. Its cracks go with it, unless a twin still has them.
+fn Tally.odds_without(self, egg: Egg, edit worths: Worths) -> Odds {
+  proved require @nest.has(egg)
+  claim (result.winning > 0) == eggs.can_win(Change.remove(egg).after(@nest))
+  claim result.are_true_of(Change.remove(egg).after(@nest))
+
+  own = Tally.of([egg], edit worths)
+  total = @total ^ own.total
+  var odds = Odds { winning: @with_swing(total), legal: @legal }
+  if @nest.count(other => other == egg) == 1 {
+    odds.winning -= own.with_swing(total)
+    odds.legal -= own.legal
   }
+
+  proof odds_without_egg(odds, self, own, egg)
+  odds
+}
+
+// Lists each egg that can be cracked once, from the smallest up.
+fn removable_eggs(nest: [Egg]) -> List<Egg> {
+  claim every egg in result { nest.has(egg) }
 
   var whole = nest.filter(egg => not eggs.is_prime(egg)).sorted()
   whole.dedup()
-  whole.map(egg => Change.remove(egg)) + spare_eggs.map(egg => Change.add(egg))
+  whole
 }
 
 pub fn Offer.describe(self) -> Text {
