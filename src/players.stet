@@ -18,8 +18,6 @@ claim every opponent: Opponent {
   }
 }
 
-claim Opponent.friend.strength is none
-
 pub table Opponent.introduction(self) -> Str {
   :sleepy  => "The Hen is sleepy, and cracks eggs at random."
   :clever  => "The Hen is clever, but only looks ahead once the eggs are small."

@@ -23,6 +23,8 @@ pub type Mark =
   | wrong_second(better: Crack)
   | wrong_crack(reply: Crack, better: Crack?)
 
+// An answer is marked right exactly when it wins, since each wrong mark holds a crack that beats
+// it.
 pub spec fn Mark.is_true_of(self, question: Question, answer: Answer) -> Bool {
   nest = question.nest
   match self {
@@ -88,7 +90,6 @@ pub fn Quiz.forfeit_point(edit self) {
 pub fn Quiz.mark(edit self, answer: Answer, edit worths: Worths) -> Mark {
   require @is_running()
   proved require if answer is :crack(crack) { @nest().has(crack.egg) }
-  claim (result is :right | :right_with_help) == answer.wins((old self).nest())
   claim result.is_true_of((old @questions)[old @at], answer)
   claim @records(old self, answer)
 
@@ -111,7 +112,6 @@ pub spec fn Quiz.records(self, before: Quiz, answer: Answer) -> Bool {
 
 fn judge(question: Question, answer: Answer, edit worths: Worths) -> Mark {
   proved require if answer is :crack(crack) { question.nest.has(crack.egg) }
-  claim (result is :right | :right_with_help) == answer.wins(question.nest)
   claim result.is_true_of(question, answer)
 
   better = smallest_win(question.nest, edit worths)

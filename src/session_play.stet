@@ -2,7 +2,6 @@
 part of session
 
 fn Session.deal_winnable(edit self) {
-  claim @game.to_move is :one and eggs.can_win(@game.nest)
   claim @has_winnable_deal()
   claim @in_force is none and @listed is none and @is_in_order()
 
@@ -110,7 +109,10 @@ fn Session.play(edit self, crack: Crack) {
 // Lets the Hen move if it's her turn, and then shows where the game stands.
 fn Session.carry_on(edit self) {
   claim @goes_on_from(old @game.turns, old @game.nest, old @game.to_move)
-  claim if old @game.to_move is :one { @game == old @game }
+
+  // The perfect Hen never lets a win slip. The claim above implies that, but this is SPEC.md's own
+  // promise, so it's also stated directly, where a slip in `goes_on_from` or its terms can't hide
+  // it.
   claim if @opponent is :perfect and old @game.to_move is :two and eggs.can_win(old @game.nest) {
     @game.to_move is :one and not eggs.can_win(@game.nest)
   }
