@@ -4,15 +4,23 @@ test "a worth is paid in powers of two" {
   expect [0, 1, 3, 6].map(value => tokens(Worth(value))) == ["no tokens", "[1]", "[2][1]", "[4][2]"]
 }
 
+test "the order decides between two eggs that both have a win" {
+  var worths = Worths.new()
+  expect advice([15, 9], :oldest_first, edit worths) == eggs.crack_into(3, 5)
+  expect advice([15, 9], :smallest_first, edit worths) == eggs.crack_into(3, 3)
+  expect advice([9, 15], each(Order.all), edit worths) == eggs.crack_into(3, 3)
+}
+
 test "a hint names the egg, but not its factors" {
   var worths = Worths.new()
-  expect hint([4, 12], edit worths) == "There's a winning way to crack 12. Type why to see it."
-  expect hint([4, 9], edit worths).starts_with("No crack wins")
+  expect hint([4, 12], :oldest_first, edit worths)
+    == "There's a winning way to crack 12. Type why to see it."
+  expect hint([4, 9], :oldest_first, edit worths).starts_with("No crack wins")
 }
 
 test "a win is explained" {
   var worths = Worths.new()
-  expect explain([30, 7, 12], edit worths) == """
+  expect explain([30, 7, 12], :oldest_first, edit worths) == """
     Each egg has a worth, paid in tokens of 1, 2, 4 and so on. Primes are worth 0.
       (12) is worth 2: [2]
       (30) is worth 3: [2][1]
@@ -25,7 +33,7 @@ test "a win is explained" {
 
 test "a loss is explained" {
   var worths = Worths.new()
-  expect explain([4, 6, 9], edit worths) == """
+  expect explain([4, 6, 9], :oldest_first, edit worths) == """
     Each egg has a worth, paid in tokens of 1, 2, 4 and so on. Primes are worth 0.
       (4) is worth 1: [1]
       (6) is worth 0: no tokens
@@ -57,7 +65,7 @@ test "every number in an explanation is true, for two eggs up to 40 and some lar
   var worths = Worths.new()
   for a in 2..=40 {
     for b in List.filled_by(39, at => at + 2) + [144, 300] {
-      text = explain([a, Egg(b)], edit worths)
+      text = explain([a, Egg(b)], :oldest_first, edit worths)
       for egg in [a, b] {
         value = model.worth(egg)
         expect text.contains("({egg}) is worth {value}: {paid(value)}\n") == model.has_factors(egg)

@@ -150,10 +150,9 @@ fn parse_nest_source(line: Str, name: Str) -> NestSource {
   if words is ["missed"] { :missed } else { :dealt(parse_level(words)) }
 }
 
-// The eggs are sorted, so that the coach recommends the same crack as the key lists first.
 fn parse_quiz_nest(text: Str) -> List<Egg> {
   nest = words_in(text).map(word => parse_egg(word))
   if nest.is_empty() { fail Mistake.empty_nest }
   if eggs.has_only_primes(nest) { fail Mistake.only_primes }
-  nest.sorted()
+  nest
 }

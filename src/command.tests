@@ -97,8 +97,9 @@ test "the largest egg doesn't limit other numbers" {
 }
 
 test "slashes part a sheet's nests, with or without spaces" {
-  expect parse(each("sheet 12 30 / 6 6", "SHEET 30,12/6 6", ",sheet,12 30,/\t6, 6,"))
+  expect parse(each("sheet 12 30 / 6 6", ",sheet,12 30,/\t6, 6,"))
     == :sheet(:own([[12, 30], [6, 6]]))
+  expect parse("SHEET 30,12/6 6") == :sheet(:own([[30, 12], [6, 6]]))
   expect parse(each("sheet/12", "sheet/", "sheet 12 /", "sheet 12 / , / 6")) fails :empty_nest
   expect parse(each("sheet12", "sheets 12", "/sheet 12", "look/")) fails :unknown
   expect parse("nest 12 / 6") fails :egg

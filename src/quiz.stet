@@ -1,6 +1,6 @@
 // A quiz: its questions, how an answer is marked, and the score.
+import ./coach { is_smallest_win }
 import ./eggs { Crack, Egg }
-import ./sheet
 import ./wording
 import ./worth { Worths }
 
@@ -34,12 +34,6 @@ pub spec fn Mark.is_true_of(self, question: Question, answer: Answer) -> Bool {
     :wrong_crack(reply, better) => answer is :crack(crack)
       and is_smallest_win(eggs.hatched(nest, crack), reply)
       and if better is some(win) { is_smallest_win(nest, win) } else { not eggs.can_win(nest) }
-  }
-}
-
-spec fn is_smallest_win(nest: [Egg], crack: Crack) -> Bool {
-  eggs.is_winning(nest, crack) and every other: Crack {
-    if eggs.is_winning(nest, other) { sheet.is_no_later(crack, other) }
   }
 }
 
@@ -114,22 +108,18 @@ fn judge(question: Question, answer: Answer, edit worths: Worths) -> Mark {
   proved require if answer is :crack(crack) { question.nest.has(crack.egg) }
   claim result.is_true_of(question, answer)
 
-  better = smallest_win(question.nest, edit worths)
+  better = coach.advice(question.nest, :smallest_first, edit worths)
   match answer {
     :second => if better is some(win) { return :wrong_second(win) }
-    :crack(crack) => if smallest_win(eggs.hatch(question.nest, crack), edit worths) is some(reply) {
-      return :wrong_crack(reply, better)
+    :crack(crack) => {
+      after = eggs.hatch(question.nest, crack)
+      if coach.advice(after, :smallest_first, edit worths) is some(reply) {
+        return :wrong_crack(reply, better)
+      }
     }
   }
 
   if question.had_help { :right_with_help } else { :right }
-}
-
-fn smallest_win(nest: [Egg], edit worths: Worths) -> Crack? {
-  claim (result is not none) == eggs.can_win(nest)
-  claim if result is some(crack) { is_smallest_win(nest, crack) }
-
-  sheet.key(nest, edit worths).first()
 }
 
 pub fn Quiz.stop(edit self) { @at = @questions.size }

@@ -13,7 +13,7 @@ pub fn judge(turn: Turn, edit worths: Worths) -> Verdict {
   claim (result is :kept_win) == eggs.is_winning(turn.nest, turn.crack)
   claim if result is :missed_win(better) { eggs.is_winning(turn.nest, better) }
 
-  better = coach.advice(turn.nest, edit worths) else return :no_chance
+  better = coach.advice(turn.nest, :oldest_first, edit worths) else return :no_chance
   if worths.can_win(eggs.hatch(turn.nest, turn.crack)) { :missed_win(better) } else { :kept_win }
 }
 
@@ -34,7 +34,7 @@ pub fn judge_side(opening: Turn, edit worths: Worths) -> WrongSide? {
   claim (result is some(:went_second(_))) == (opening.seat is :two and eggs.can_win(opening.nest))
   claim if result is some(:went_second(better)) { eggs.is_winning(opening.nest, better) }
 
-  match (opening.seat, coach.advice(opening.nest, edit worths)) {
+  match (opening.seat, coach.advice(opening.nest, :oldest_first, edit worths)) {
     (:one, none) => :went_first
     (:two, some(better)) => :went_second(better)
     else => none

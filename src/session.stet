@@ -62,9 +62,13 @@ pub fn Session.obey(edit self, command: Command) {
   claim if in_quiz { @obeyed_in_quiz(old self, command) }
 
   // The coach is asked about the question's nest, or else the nest that's in play.
-  claim before coach.advice(nest, _) {
+  claim before coach.advice(nest, order, _) {
     command is not :ask_coach(_)
-      or nest == if in_quiz { (old @quiz).nest() } else { (old @game).nest }
+      or if in_quiz {
+        nest == (old @quiz).nest() and order is :smallest_first
+      } else {
+        nest == (old @game).nest and order is :oldest_first
+      }
   }
 
   spec in_game = not in_quiz

@@ -5,7 +5,7 @@ part of session
 fn Session.coaches_side(self) -> Bool { @opponent is not :friend }
 
 fn Session.ask_coach(edit self, request: coach.Request) {
-  Console.print(coach.respond(request, @game.nest, edit @worths))
+  Console.print(coach.respond(request, @game.nest, :oldest_first, edit @worths))
   if @coaches_side() and @game.turns.is_empty() and not @worths.can_win(@game.nest) {
     Console.print("Type second, and you can win.")
   }

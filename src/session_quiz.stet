@@ -61,7 +61,7 @@ fn Session.obey_in_quiz(edit self, command: Command) {
     :second => @answer_question(:second)
     :ask_coach(request) => {
       @quiz.forfeit_point()
-      Console.print(coach.respond(request, @quiz.nest(), edit @worths))
+      Console.print(coach.respond(request, @quiz.nest(), :smallest_first, edit @worths))
     }
     :look => @show_quiz()
     :stop => {

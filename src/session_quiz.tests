@@ -268,6 +268,13 @@ test "a quiz in a game between friends leaves the turn as it was" with scenarios
   })
 }
 
+test "the order in which a question's eggs are typed makes no difference" with scenarios {
+  rest: List<Str> = ["hint", "why", each("second", "2 x 33"), "sheet missed"]
+  with_game(() => {
+    expect output(["quiz 80 66"] + rest) == output(["quiz 66 80"] + rest)
+  })
+}
+
 test "a sheet starts nothing" with scenarios {
   with_game(() => {
     lines: List<Str> = [

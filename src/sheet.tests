@@ -18,7 +18,7 @@ test "the key agrees with a search of the whole game, for every two eggs up to 4
   var worths = Worths.new(), seen = Map<List<Int>, Bool>()
   for a in 2..=40 {
     for b in 2..=40 {
-      expect key([a, b], edit worths).map(crack => (crack.small, crack.large))
+      expect coach.wins_smallest_first([a, b], edit worths).map(crack => (crack.small, crack.large))
         == model.winning_moves([a, b], edit seen).map(move => (move.small, move.large))
     }
   }

@@ -94,7 +94,7 @@ pub fn Worths.can_win(edit self, nest: [Egg]) -> Bool {
   @of_nest(nest) != 0
 }
 
-// Lists the cracks after which the other player can't force a win.
+// Lists the cracks after which the other player can't force a win, in the nest's order.
 pub fn Worths.winning_cracks(edit self, nest: [Egg]) -> List<Crack> {
   claim every crack: Crack { result.has(crack) == eggs.is_winning(nest, crack) }
   claim every crack: Crack { result.count_of(crack) <= 1 }
