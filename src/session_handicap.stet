@@ -4,6 +4,10 @@ part of session
 // An offer that was taken, and the player that it's for.
 data Handicap { offer: Offer, beneficiary: Seat }
 
+fn Handicap.starter(self) -> Seat {
+  if @offer.change is :go_second { @beneficiary.other() } else { @beneficiary }
+}
+
 // The offers that a number picks from, and the player that they're for.
 data Listing { offers: List<Offer>, beneficiary: Seat }
 

@@ -60,12 +60,8 @@ fn Session.restart_keeping_handicap(edit self) {
   claim @obeyed_again(old self)
   claim if (old self).is_in_order() { @is_in_order() }
 
-  Handicap { offer, beneficiary } =
-    @in_force else return @begin_keeping_handicap(@game.first_nest(), :one)
-  @begin_keeping_handicap(
-    offer.make_nest(),
-    if offer.change is :go_second { beneficiary.other() } else { beneficiary },
-  )
+  taken = @in_force else return @begin_keeping_handicap(@game.first_nest(), :one)
+  @begin_keeping_handicap(taken.offer.make_nest(), taken.starter())
 }
 
 fn Session.begin_keeping_handicap(edit self, nest: [Egg], starter: Seat) {
