@@ -24,6 +24,44 @@ pub fn output(lines: [Str], options: Str = "") -> Text {
   game.stdout[greeting.size..].trim_end()
 }
 
+test "the game in README.md runs as shown" with scenarios {
+  with_game(() => {
+    expect run_command("--seed 2", input: "why\n2 x 8\n2 x 4\n2 x 2").stdout.trim_end() == """
+      CRACKING NUMBER EGGS
+      Take turns to crack an egg into two factors above one. Both factors grow by
+      one as they hatch, so cracking 12 = 3 x 4 puts 4 and 5 in the nest.
+      Primes can't be cracked. The last player to crack an egg wins.
+      Type a crack as its two factors, like 3 x 4, or type help.
+
+      The Hen plays perfectly. Give her one chance, and she'll take it.
+      A new easy nest. It's winnable, if you find the right first crack.
+        Nest: (8) (16)
+      Your turn.
+      Each egg has a worth, paid in tokens of 1, 2, 4 and so on. Primes are worth 0.
+        (8) is worth 1: [1]
+        (16) is worth 2: [2]
+      Equal tokens cancel in pairs, which leaves [2][1].
+      Crack 16 = 2 x 8. Its chicks 3 and 9 are worth 0 and 1.
+      That swaps [2] for [1], and then nothing is left over.
+      Any reply leaves a token over. Pair them up each turn, and you'll crack last.
+      You cracked 16 = 2 x 8, and out came 3 and 9.
+        Nest: (8) (9)   primes: 3
+      The Hen cracked 9 = 3 x 3, and out came 4 and 4.
+        Nest: (4) (4) (8)   primes: 3
+      Your turn.
+      You cracked 8 = 2 x 4, and out came 3 and 5.
+        Nest: (4) (4)   primes: 3 3 5
+      The Hen cracked 4 = 2 x 2, and out came 3 and 3.
+        Nest: (4)   primes: 3 3 3 3 5
+      Your turn.
+      You cracked 4 = 2 x 2, and out came 3 and 3.
+        Nest: nothing to crack   primes: 3 3 3 3 3 3 5
+      You cracked the last egg and won!
+      Type again or new.
+      """
+  })
+}
+
 test "the first nest is easy unless a level is given" with scenarios {
   (options, egg_count) = each(("", 2), ("--level medium", 3), ("--level hard", 4))
   with_game(() => {
