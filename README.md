@@ -85,7 +85,8 @@ loses. You may play any legal crack, and the coach and the quizzes treat them al
 
 ## What's proved
 Stet's prover has checked these rules for every nest and every order of commands. "Can win" means
-can force a win, whatever the other player does.
+can force a win, whatever the other player does. During a quiz the game waits, so the rules on its
+commands apply only outside one.
 
 **Cracks**
 - A crack is accepted just when its two factors are above one and their product is an egg in the
@@ -108,8 +109,8 @@ can force a win, whatever the other player does.
   of the last level.
 - A nest that's dealt as winnable has a winning first crack, and at most half of its first cracks
   win. That's checked on every deal, since nests are drawn until one passes.
-- `nest` starts the eggs that you gave, unless they're all prime. `opponent` restarts the nest, and so
-  does `again` when there's no handicap. In each case you go first, or Player 1 does.
+- `nest` starts the eggs that you gave, unless they're all prime. `opponent` goes back to the
+  starting nest, and so does `again` when there's no handicap. You then go first, or Player 1 does.
 - `second` gives the first crack to the other player, and changes nothing after that crack. `undo`
   goes back to just before the last crack that a person made.
 
@@ -126,6 +127,7 @@ can force a win, whatever the other player does.
 **Quizzes and sheets**
 - An answer is marked right exactly when it wins, and a key lists exactly the winning cracks. A hint
   or a wrong answer gets the first of those, and you're told to go second only when there are none.
+  Any reply that's said to beat your answer does win.
 - The score counts exactly the questions that were answered right without `hint` or `why`, and
   `quiz missed` asks all the others, in order.
 - A quiz or a sheet leaves your game as it was.
