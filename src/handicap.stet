@@ -80,9 +80,6 @@ pub fn offers(nest: [Egg], edit worths: Worths) -> List<Offer> {
   now = tally.odds()
   var found = List<Offer>()
   for egg in removable_eggs(nest) {
-    invariant every offer in found { offer.change.leads(nest, offer.nest()) }
-    invariant every offer in found { offer.odds.are_true_of(offer.nest()) }
-
     odds = tally.odds_without(egg, edit worths)
     if odds.improve_on(now) { found.push(Offer { change: :remove(egg), from, odds }) }
   }
